@@ -1,0 +1,8 @@
+#!/bin/sh
+# Tries the built program, $PROGRAM, in an empty folder.
+set -eu
+
+"$PROGRAM" --seed 1 > first
+"$PROGRAM" --seed 1 > second
+cmp first second
+grep -q Ashby first
