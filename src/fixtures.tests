@@ -1,0 +1,28 @@
+// A small world that the tests share.
+import ./company { Company }
+import ./land { Land, Site, parse_site, site_count }
+import ./network { Line, Network, Toll }
+
+pub fn at(name: Str) -> Site { parse_site(name) else panic("no such site") }
+
+pub fn sites(names: Str) -> List<Site> { names.words().map(name => at(name)) }
+
+// Level ground, with Ashby at b2, Burslem at d2, Cromford at f2 and Dudley at h2. Elland, Frome,
+// Goole and Hythe are two miles south of those.
+pub fn plain() -> Land {
+  Land {
+    heights: [0; site_count],
+    crags: [],
+    town_sites: [at("b2"), at("d2"), at("f2"), at("h2"), at("b4"), at("d4"), at("f4"), at("h4")],
+  }
+}
+
+pub fn line(owner: Company, names: Str, toll: Toll = 1) -> Line {
+  Line { owner, course: sites(names), toll }
+}
+
+pub fn network_of(lines: [Line]) -> Network {
+  var built = Network(plain())
+  for next in lines { built.add_line(next) }
+  built
+}

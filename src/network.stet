@@ -1,0 +1,140 @@
+// What the two companies have built, where they may build, and what that costs.
+import ./company { Company }
+import ./land { Land, Site, distance }
+
+pub const bridge_cost = 400
+pub const tunnel_cost = 1500
+pub const wharf_cost = 300
+pub const max_toll = 999
+
+// Pounds for each ton, for each mile.
+pub type Toll = Int where 0 <= it <= max_toll
+
+// A line's position in the order that lines were built.
+pub type LineId = Size
+
+pub data Line { owner: Company, course: List<Site>, toll: Toll }
+
+// Whether the line runs directly between two sites, in either direction.
+pub fn Line.has_mile(self, a: Site, b: Site) -> Bool {
+  any i in 1..@course.size {
+    (@course[i - 1] == a and @course[i] == b) or (@course[i - 1] == b and @course[i] == a)
+  }
+}
+
+pub type Obstacle =
+  | too_short
+  | not_neighbors(Site, Site)
+  | revisits(Site)
+  | mile_taken(Site, Site)
+  | no_bridge(Site)
+  | has_wharf(Site)
+
+// The works that a line needs. Each level that it rises or falls takes a lock or a cutting.
+pub data Works { miles: Size, levels: Size, tunnels: Size, bridges: Size }
+
+pub fn Works.cost(self, builder: Company) -> Int {
+  @miles * builder.mile_cost
+    + @levels * builder.level_cost
+    + @tunnels * tunnel_cost
+    + @bridges * bridge_cost
+}
+
+pub type Network {
+  pub readonly land: Land,
+  pub readonly lines: List<Line> = [],
+  pub readonly bridges: List<Site> = [],
+  pub readonly wharves: List<Site>,
+}
+  // Wherever the two companies meet outside a town, there's a bridge.
+  claim every a in @lines {
+    every b in @lines {
+      every site in a.course {
+        if a.owner != b.owner and b.course.has(site) {
+          @land.town_sites.has(site) or @bridges.has(site)
+        }
+      }
+    }
+  }
+
+// Every town starts with a wharf.
+pub fn Network.new(take land: Land) -> Network {
+  Network { wharves: copy land.town_sites[..], land }
+}
+
+pub fn Network.reaches(self, company: Company, site: Site) -> Bool {
+  @lines.any(line => line.owner == company and line.course.has(site))
+}
+
+pub fn Network.owner_of_mile(self, a: Site, b: Site) -> Company? {
+  @lines.first_where(line => line.has_mile(a, b))?.owner
+}
+
+// Each company numbers its own lines: C1, C2 and so on, or R1, R2.
+pub fn Network.line_name(self, id: LineId) -> Text {
+  owner = @lines[id].owner
+  "{owner.title.first_bytes(1)}{@lines[..id].count(line => line.owner == owner) + 1}"
+}
+
+fn Network.needs_bridge(self, builder: Company, site: Site) -> Bool {
+  @reaches(builder.rival(), site) and not @land.town_sites.has(site) and not @bridges.has(site)
+}
+
+fn Network.needs_tunnel(self, builder: Company, site: Site) -> Bool {
+  @land.crags.has(site) and not @reaches(builder, site)
+}
+
+pub fn Network.works_for(self, builder: Company, course: [Site]) -> Works {
+  require not course.is_empty()
+
+  var levels = 0
+  for i in 1..course.size {
+    levels += (@land.heights[course[i]] - @land.heights[course[i - 1]]).abs()
+  }
+
+  Works {
+    miles: course.size - 1,
+    levels,
+    tunnels: course.count(site => @needs_tunnel(builder, site)),
+    bridges: course.count(site => @needs_bridge(builder, site)),
+  }
+}
+
+pub fn Network.obstacle_to_line(self, course: [Site]) -> Obstacle? {
+  if course.size < 2 { return :too_short }
+  for i in 1..course.size {
+    (from, to) = (course[i - 1], course[i])
+    if distance(from, to) != 1 { return :not_neighbors(from, to) }
+    if course[..i].has(to) { return :revisits(to) }
+    if @owner_of_mile(from, to) is not none { return :mile_taken(from, to) }
+  }
+
+  none
+}
+
+pub fn Network.obstacle_to_wharf(self, site: Site) -> Obstacle? {
+  if @wharves.has(site) {
+    :has_wharf(site)
+  } else if not @bridges.has(site) {
+    :no_bridge(site)
+  } else {
+    none
+  }
+}
+
+pub fn Network.add_line(edit self, take line: Line) {
+  claim if fails { identical(self, old self) }
+
+  if @obstacle_to_line(line.course) is some(obstacle) { fail obstacle }
+  @bridges.append(line.course.filter(site => @needs_bridge(line.owner, site)))
+  @lines.push(line)
+}
+
+pub fn Network.add_wharf(edit self, site: Site) {
+  claim if fails { identical(self, old self) }
+
+  if @obstacle_to_wharf(site) is some(obstacle) { fail obstacle }
+  @wharves.push(site)
+}
+
+pub fn Network.set_toll(edit self, id: LineId, toll: Toll) { @lines[id].toll = toll }
