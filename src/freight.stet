@@ -1,0 +1,208 @@
+// Sends cargo over the network, and adds up the tolls that it pays.
+import ./company { Company }
+import ./land { Site, Town }
+import ./network { Line, LineId, Network }
+import ./routes { Leg, Stop }
+
+// Pounds a ton for changing carriers. It goes to the wharf's porters, and to neither company.
+pub const transfer_fee = 5
+
+// Cargo that's offered every round. Its worth is the most that a ton will pay for the whole trip.
+pub data Trade { from: Town, to: Town, tons: u8, worth: u16 }
+
+pub type Outcome = carried(route: List<Leg>) | too_dear(fare: Int) | no_route
+
+pub data Shipment { trade: Trade, outcome: Outcome }
+
+// Cargo may go either way along any mile at its line's toll, and change carriers at any wharf.
+pub spec fn is_open(network: Network, leg: Leg) -> Bool {
+  id = leg.line else return network.wharves.has(leg.from.site) and is_transfer(leg)
+  network.lines.get(id) is some(line) and is_mile_of(line, leg)
+}
+
+spec fn is_transfer(leg: Leg) -> Bool {
+  leg.to.site == leg.from.site and leg.to.carrier != leg.from.carrier and leg.price == transfer_fee
+}
+
+spec fn is_mile_of(line: Line, leg: Leg) -> Bool {
+  leg.from.carrier == line.owner
+    and leg.to.carrier == line.owner
+    and leg.price == line.toll
+    and line.has_mile(leg.from.site, leg.to.site)
+}
+
+// Miles come in the order that they were built, and then transfers. The tie rule depends on that.
+pub fn open_legs(network: Network) -> List<Leg> {
+  claim every leg: Leg { result.has(leg) == is_open(network, leg) }
+
+  var legs = List<Leg>()
+  for id, line in network.lines {
+    invariant every leg: Leg {
+      legs.has(leg) == (leg.line is some(own) and own < id and is_open(network, leg))
+    }
+
+    legs.append(miles_of(line, id))
+  }
+
+  legs + transfers_at(network.wharves)
+}
+
+fn miles_of(line: Line, id: LineId) -> List<Leg> {
+  claim every leg: Leg {
+    result.has(leg) == (leg.line == id and is_mile_of(line, leg))
+  }
+
+  var legs = List<Leg>()
+  for i in 1..line.course.size {
+    invariant every leg in legs { leg.line == id and is_mile_of(line, leg) }
+    invariant every done in 1..i {
+      legs.has(mile(line, id, line.course[done - 1], line.course[done]))
+        and legs.has(mile(line, id, line.course[done], line.course[done - 1]))
+    }
+
+    legs.push(mile(line, id, line.course[i - 1], line.course[i]))
+    legs.push(mile(line, id, line.course[i], line.course[i - 1]))
+  }
+
+  legs
+}
+
+fn mile(line: Line, id: LineId, from: Site, to: Site) -> Leg {
+  carrier = line.owner
+  Leg {
+    from: Stop { site: from, carrier },
+    to: Stop { site: to, carrier },
+    price: line.toll,
+    line: id,
+  }
+}
+
+fn transfers_at(wharves: [Site]) -> List<Leg> {
+  claim every leg: Leg {
+    result.has(leg) == (leg.line is none and wharves.has(leg.from.site) and is_transfer(leg))
+  }
+
+  var legs = List<Leg>()
+  for at, site in wharves {
+    invariant every leg: Leg {
+      legs.has(leg) == (leg.line is none and wharves[..at].has(leg.from.site) and is_transfer(leg))
+    }
+
+    afloat = Stop { site, carrier: :canal }
+    ashore = Stop { site, carrier: :road }
+    legs.push(Leg { from: afloat, to: ashore, price: transfer_fee, line: none })
+    legs.push(Leg { from: ashore, to: afloat, price: transfer_fee, line: none })
+  }
+
+  legs
+}
+
+// What one ton pays for the whole route.
+pub fn fare(route: [Leg]) -> Int {
+  claim result == routes.rank(route).0
+
+  route.sum(leg => leg.price)
+}
+
+// What the rules say becomes of the cargo.
+pub spec fn obeys_rules(
+  network: Network,
+  legs: [Leg],
+  favored: Company,
+  shipment: Shipment,
+) -> Bool {
+  origin = network.land.site_of(shipment.trade.from)
+  destination = network.land.site_of(shipment.trade.to)
+  if shipment.outcome is :carried(route) {
+    routes.joins(legs, route, origin, destination)
+      and routes.rank(route).0 <= shipment.trade.worth
+      and every other: [Leg] {
+        if routes.joins(legs, other, origin, destination) {
+          routes.is_preferred(legs, favored, route, other)
+        }
+      }
+  } else {
+    every other: [Leg] {
+      if routes.joins(legs, other, origin, destination) {
+        routes.rank(other).0 > shipment.trade.worth
+      }
+    }
+  }
+}
+
+// Ships every trade. The favored company wins dead heats.
+pub fn ship_all(network: Network, trades: [Trade], favored: Company) -> List<Shipment> {
+  claim result.map(shipment => shipment.trade) == trades
+  claim every shipment in result { obeys_rules(network, open_legs(network), favored, shipment) }
+
+  legs = open_legs(network)
+  trades.map(trade => ship(network, legs, trade, favored))
+}
+
+fn ship(network: Network, legs: [Leg], trade: Trade, favored: Company) -> Shipment {
+  claim result.trade == trade, obeys_rules(network, legs, favored, result)
+
+  route = routes.cheapest(
+    legs,
+    network.land.site_of(trade.from),
+    network.land.site_of(trade.to),
+    favored,
+  ) else return Shipment { trade, outcome: :no_route }
+  price = fare(route)
+  Shipment { trade, outcome: if price <= trade.worth { :carried(route) } else { :too_dear(price) } }
+}
+
+// Each ton pays the price of each of the company's miles that it travels.
+pub spec fn tolls_due(shipment: Shipment, company: Company) -> Int {
+  claim result >= 0
+
+  :carried(route) = shipment.outcome else return 0
+  shipment.trade.tons
+    * route
+      .filter(leg => leg.line is not none and leg.from.carrier == company)
+      .sum(leg => leg.price)
+}
+
+pub fn Shipment.paid_to(self, company: Company) -> Int {
+  claim result == tolls_due(self, company)
+
+  :carried(route) = @outcome else return 0
+  var tolls = 0
+  for leg in route {
+    if leg.line is not none and leg.from.carrier == company { tolls += leg.price }
+  }
+
+  @trade.tons * tolls
+}
+
+pub fn Shipment.paid_to_porters(self) -> Int {
+  :carried(route) = @outcome else return 0
+  @trade.tons * route.filter(leg => leg.line is none).sum(leg => leg.price)
+}
+
+pub fn income(shipments: [Shipment], company: Company) -> Int {
+  claim result == shipments.sum(shipment => tolls_due(shipment, company))
+
+  shipments.sum(shipment => shipment.paid_to(company))
+}
+
+// No money appears or vanishes on the way, and cargo that stays home pays nothing.
+pub proof fn fares_are_shared_exactly(shipment: Shipment) {
+  claim shipment.paid_to(:canal) + shipment.paid_to(:road) + shipment.paid_to_porters()
+    == if shipment.outcome is :carried(route) { shipment.trade.tons * fare(route) } else { 0 }
+
+  if shipment.outcome is :carried(route) { each_leg_has_one_payee(route) }
+}
+
+proof fn each_leg_has_one_payee(route: [Leg]) {
+  claim route.sum(leg => leg.price)
+    == route
+        .filter(leg => leg.line is not none and leg.from.carrier == :canal)
+        .sum(leg => leg.price)
+      + route
+        .filter(leg => leg.line is not none and leg.from.carrier == :road)
+        .sum(leg => leg.price)
+      + route.filter(leg => leg.line is none).sum(leg => leg.price)
+
+  if route.size > 0 { each_leg_has_one_payee(route[..route.size - 1]) }
+}
