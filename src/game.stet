@@ -1,0 +1,166 @@
+// The duel: whose turn it is, what they may do, and where the money goes.
+import random { Rng }
+import ./company { Company }
+import ./freight { Shipment, Trade }
+import ./land { Land, Site, Town }
+import ./network { Line, LineId, Network, Toll }
+
+pub const rounds = 10
+pub const starting_cash = 4000
+const opening_trades = 10
+
+pub type Move = line(course: List<Site>, toll: Toll) | wharf(Site) | toll(LineId, Toll)
+
+pub type Refusal = already_built | not_your_line | too_poor(cost: Int, cash: Int)
+
+data Outlay { company: Company, cost: Int }
+
+// Cash isn't stored. It's worked out from the accounts and the outlays, so it can't drift from
+// them.
+pub type Game {
+  pub readonly network: Network,
+  pub readonly trades: List<Trade>,                  // in the order that they open
+  pub readonly accounts: List<List<Shipment>> = [],  // one for each finished round
+  pub readonly is_leaders_turn: Bool = true,
+  pub readonly has_built_line: Bool = false,  // in this turn
+  outlays: List<Outlay> = [],
+}
+  claim every company: Company { @exact_cash(company) >= 0 }
+
+pub fn Game.new(take land: Land, take trades: List<Trade>) -> Game {
+  Game { network: Network(land), trades }
+}
+
+pub fn generate(seed: u64) -> Game {
+  var rng = random.new(seed)
+  countryside = land.generate(edit rng)
+  Game(countryside, draw_trades(countryside, edit rng))
+}
+
+// No two trades join the same pair of towns, and cargo that goes farther tends to be worth more.
+fn draw_trades(countryside: Land, edit rng: Rng) -> List<Trade> {
+  var trades = List<Trade>()
+  for index, a in Town.all {
+    for b in Town.all[..index] {
+      (from, to) = if rng.chance(0.5) { (a, b) } else { (b, a) }
+      miles = land.distance(countryside.site_of(from), countryside.site_of(to))
+      trades.push(Trade {
+        from,
+        to,
+        tons: u8(rng.between(2, 9)),
+        worth: u16(20 + miles * rng.between(8, 14)),
+      })
+    }
+  }
+
+  rng.sample(trades, opening_trades + rounds - 1)
+}
+
+// The round in which the trade at this position is first shipped.
+pub fn opening_round(position: Size) -> Int { max(1, position - opening_trades + 2) }
+
+pub fn Game.trades_in(self, round: Int) -> [Trade] {
+  @trades.first_items(opening_trades + round - 1)
+}
+
+pub fn Game.round(self) -> Int { @accounts.size + 1 }
+
+pub fn Game.is_over(self) -> Bool { @accounts.size >= rounds }
+
+// The leader moves first, and so can be undercut. In return it wins dead heats.
+pub fn Game.leader(self) -> Company {
+  if @round() % 2 == 1 { :canal } else { :road }
+}
+
+pub fn Game.mover(self) -> Company {
+  if @is_leaders_turn { @leader() } else { @leader().rival() }
+}
+
+pub spec fn Game.exact_cash(self, company: Company) -> Int {
+  starting_cash
+    + @accounts.sum(shipments => shipments.sum(shipment => freight.tolls_due(shipment, company)))
+    - @outlays.filter(outlay => outlay.company == company).sum(outlay => outlay.cost)
+}
+
+pub fn Game.earned(self, company: Company) -> Int {
+  @accounts.sum(shipments => freight.income(shipments, company))
+}
+
+pub fn Game.spent(self, company: Company) -> Int {
+  @outlays.filter(outlay => outlay.company == company).sum(outlay => outlay.cost)
+}
+
+pub fn Game.cash(self, company: Company) -> Int {
+  claim result == @exact_cash(company), result >= 0
+
+  starting_cash + @earned(company) - @spent(company)
+}
+
+// Returns none if the two are level.
+pub fn Game.richer(self) -> Company? {
+  Company.all.first_where(company => @cash(company) > @cash(company.rival()))
+}
+
+// What the move would cost the company whose turn it is.
+pub fn Game.cost_of(self, move: Move) -> Int {
+  match move {
+    :line(course, _) => @network.works_for(@mover(), course).cost(@mover())
+    :wharf(_) => network.wharf_cost
+    :toll(_, _) => 0
+  }
+}
+
+// Makes a move for the company whose turn it is. People and the computer both play through this.
+pub fn Game.play(edit self, move: Move) {
+  require not @is_over()
+  claim if fails { identical(self, old self) }
+  claim if succeeds {
+    @exact_cash(@mover()) == (old self).exact_cash(@mover()) - (old self).cost_of(move)
+  }
+
+  claim @mover() == (old self).mover(), @accounts == old @accounts
+
+  // No move touches the rival's cash, lines or tolls.
+  claim @exact_cash(@mover().rival()) == (old self).exact_cash(@mover().rival())
+  claim every id, line in (old self).network.lines {
+    if line.owner != @mover() { @network.lines.get(id) == line }
+  }
+
+  company = @mover()
+  var changed = copy @network
+  match move {
+    :line(course, toll) => {
+      if @has_built_line { fail Refusal.already_built }
+      changed.add_line(Line { owner: company, course, toll })
+    }
+    :wharf(site) => changed.add_wharf(site)
+    :toll(id, toll) => {
+      if changed.lines.get(id)?.owner != company { fail Refusal.not_your_line }
+      changed.set_toll(id, toll)
+    }
+  }
+
+  cost = @cost_of(move)
+  cash = @cash(company)
+  if cost > cash { fail Refusal.too_poor(cost, cash) }
+  @network = changed
+  if cost != 0 { @outlays.push(Outlay { company, cost }) }
+  if move is :line(_, _) { @has_built_line = true }
+}
+
+// What this round's cargo would do at the tolls that are posted now.
+pub fn Game.forecast(self) -> List<Shipment> {
+  freight.ship_all(@network, @trades_in(@round()), @leader())
+}
+
+// Cargo moves once both companies have had their turn.
+pub fn Game.end_turn(edit self) {
+  require not @is_over()
+  claim identical(@network, old @network), @outlays == old @outlays
+  claim @accounts
+    == if old @is_leaders_turn { old @accounts } else { old @accounts + [(old self).forecast()] }
+
+  if not @is_leaders_turn { @accounts.push(@forecast()) }
+  @is_leaders_turn = not @is_leaders_turn
+  @has_built_line = false
+}

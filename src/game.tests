@@ -1,0 +1,57 @@
+import ./fixtures { at, plain, sites }
+
+fn coal_game() -> Game {
+  Game(plain(), [Trade { from: :ashby, to: :burslem, tons: 5, worth: 50 }])
+}
+
+test "the lead alternates, and the game ends after ten rounds" {
+  var duel = coal_game(), movers = ""
+  while not duel.is_over() {
+    movers += duel.mover().title.first_bytes(1)
+    duel.end_turn()
+  }
+
+  expect movers == "CRRC".repeat(5)
+  expect duel.richer() is none
+}
+
+test "building is paid for at once, and tolls come in after both turns" {
+  var duel = coal_game()
+  duel.play(:line(sites("b2 c2 d2"), 10))
+  duel.play(:toll(0, 25))
+  duel.end_turn()
+  expect duel.cash(:canal) == 3600
+
+  duel.play(:line(sites("c1 c2 c3"), 10))
+  duel.play(:wharf(at("c2")))
+  duel.end_turn()
+  expect (duel.cash(:canal), duel.cash(:road)) == (3850, 2700)
+  expect duel.richer() == :canal
+}
+
+test "a company builds one line a turn, and sets only its own tolls" {
+  var duel = coal_game()
+  duel.play(:line(sites("b2 c2"), 10))
+  expect duel.play(:line(sites("c2 d2"), 10)) fails Refusal.already_built
+  duel.end_turn()
+  expect duel.play(:toll(each(0, 1), 0)) fails Refusal.not_your_line
+}
+
+test "a company may spend its last pound, and no more" {
+  var duel = coal_game()
+  twenty_miles = "a1 b1 c1 d1 e1 f1 g1 h1 i1 j1 k1 l1 m1 n1 o1 o2 o3 o4 o5 o6 o7"
+  expect duel.play(:line(sites("{twenty_miles} o8"), 1)) fails Refusal.too_poor(4200, 4000)
+  duel.play(:line(sites(twenty_miles), 1))
+  expect duel.cash(:canal) == 0
+}
+
+test "ten trades open at the start, and one more in each round" (seed: u64) {
+  duel = generate(seed)
+  for round in 1..=rounds {
+    open = duel.trades_in(round).size
+    expect open == 9 + round
+    expect opening_round(open - 1) == round and opening_round(open) == round + 1
+  }
+
+  expect duel.trades.all(trade => trade.from != trade.to)
+}
