@@ -46,6 +46,11 @@ pub fn distance(a: Site, b: Site) -> Int {
   (a % columns - b % columns).abs() + (a / columns - b / columns).abs()
 }
 
+pub fn neighbors(site: Site) -> List<Site> {
+  on_the_map = [-columns, -1, 1, columns].filter_map(step => Site.of(site + step))
+  on_the_map.filter(other => distance(site, other) == 1)
+}
+
 pub fn column_letter(column: Int) -> Char {
   require 0 <= column < columns
 

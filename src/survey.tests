@@ -1,0 +1,35 @@
+import random
+import ./fixtures { at, line, network_of, plain, sites }
+import ./network { Line }
+
+test "a canal goes round a hill that a road goes over" {
+  var hilly = plain()
+  for site in sites("c1 c2") { hilly.heights[site] = 1 }
+  expect course_through(Network(hilly), :road, sites("b2 d2")) == sites("b2 c2 d2")
+  expect course_through(Network(hilly), :canal, sites("b2 d2")) == sites("b2 b3 c3 d3 d2")
+}
+
+test "a course visits its places in order, without touching itself" {
+  expect course_through(Network(plain()), :road, sites("a1 c1 b1")) == sites("a1 a2 b2 c2 c1 b1")
+  expect course_through(Network(plain()), :road, sites("a1 c1 a1")) is none
+}
+
+test "there's no course to a place whose miles are all taken" {
+  expect course_through(network_of([line(:road, "b1 a1 a2")]), :canal, sites("d4 a1")) is none
+}
+
+test "a surveyed course can be built, and no detour is cheaper" (seed: u64, builder: Company) {
+  var rng = random.new(seed)
+  var built = Network(land.generate(edit rng))
+  for owner in [builder, builder.rival(), builder, builder.rival()] {
+    towns = rng.sample(built.land.town_sites, 3)
+    course = course_through(built, owner, [towns[0], towns[2]]) else continue
+    if course_through(built, owner, towns) is some(detour) {
+      expect built.obstacle_to_line(detour) is none
+      expect built.works_for(owner, course).cost(owner)
+        <= built.works_for(owner, detour).cost(owner)
+    }
+
+    built.add_line(Line { owner, course, toll: 1 })
+  }
+}
