@@ -1,0 +1,135 @@
+// The tables and sentences that tell the players how things stand.
+import unicode
+import ./company { Company }
+import ./freight { Shipment, Trade }
+import ./game { Game }
+import ./land { Site }
+import ./network { Network }
+import ./routes { Leg }
+
+pub fn pounds(amount: Int) -> Text { "£{amount.with_commas()}" }
+
+// A row for each shipment, saying which company won it and which lost it.
+pub fn accounts(built: Network, shipments: [Shipment]) -> Text {
+  var rows: List<List<Text>> = [["Cargo", "From", "To", "Worth", "Fare", "Canal", "Road", "Route"]]
+  for shipment in shipments {
+    (fare, remark) = match shipment.outcome {
+      :carried(route) => ("{freight.fare(route)}", itinerary(built, route))
+      :too_dear(cheapest) => ("{cheapest}", "home: too dear")
+      :no_route => ("-", "home: no route")
+    }
+
+    verdicts = Company.all.map(company => verdict(built, shipment, company))
+    rows.push(trade_cells(shipment.trade) + [fare] + verdicts + [remark])
+  }
+
+  canal = freight.income(shipments, :canal)
+  road = freight.income(shipments, :road)
+  porters = shipments.sum(shipment => shipment.paid_to_porters())
+  unicode.format_table(rows, [:left, :left, :left, :right, :right])
+    + "Tolls: Canal {pounds(canal)}, Road {pounds(road)}. Porters' fees: {pounds(porters)}.\n"
+}
+
+fn trade_cells(trade: Trade) -> List<Text> {
+  ["{trade.tons}t {trade.from.goods}", trade.from.title, trade.to.title, "{trade.worth}"]
+}
+
+// A loser with a route of its own learns how much dearer that was, so that it knows what to cut.
+fn verdict(built: Network, shipment: Shipment, company: Company) -> Text {
+  :carried(route) = shipment.outcome
+    else return if shipment.outcome is :no_route { "-" } else { "lost" }
+  if route.any(leg => leg.from.carrier == company) { return "won {shipment.paid_to(company)}" }
+
+  own_miles =
+    freight.open_legs(built).filter(leg => leg.line is not none and leg.from.carrier == company)
+  origin = built.land.site_of(shipment.trade.from)
+  destination = built.land.site_of(shipment.trade.to)
+  own_route = routes.cheapest(own_miles, origin, destination, company) else return "lost"
+  gap = freight.fare(own_route) - freight.fare(route)
+  if gap == 0 { "lost a tie" } else { "lost by {gap}" }
+}
+
+// The lines that a route follows, with the wharves where it changes, as in "C1 C2 [B] R1".
+fn itinerary(built: Network, route: [Leg]) -> Text {
+  var names = route.map(leg => {
+    if leg.line is some(id) { return built.line_name(id) }
+    town = built.land.town_at(leg.from.site) else return "[{land.site_name(leg.from.site)}]"
+    "[{town.initial()}]"
+  })
+
+  names.dedup()
+  names.join(" ")
+}
+
+pub fn trades(duel: Game) -> Text {
+  var rows: List<List<Text>> = [["Cargo", "From", "To", "Worth", "Offered"]]
+  for position, trade in duel.trades {
+    opens = game.opening_round(position)
+    rows.push(
+      trade_cells(trade)
+        + [if opens <= duel.round() { "every round" } else { "from round {opens}" }]
+    )
+  }
+
+  unicode.format_table(rows, [:left, :left, :left, :right])
+}
+
+pub fn lines(built: Network) -> Text {
+  if built.lines.is_empty() { return "Nothing has been built yet.\n" }
+  var rows: List<List<Text>> = [["Line", "Miles", "Toll", "Course"]]
+  for id, line in built.lines {
+    rows.push([
+      built.line_name(id),
+      "{line.course.size - 1}",
+      "{line.toll}",
+      landmarks(built, line.course),
+    ])
+  }
+
+  unicode.format_table(rows, [:left, :right, :right])
+}
+
+// A course's two ends, and the towns between them.
+pub fn landmarks(built: Network, course: [Site]) -> Text {
+  notable = course.filter(
+    site => site == course.first() or site == course.last() or built.land.town_sites.has(site)
+  )
+  notable.map(site => built.land.place_name(site)).join(" - ")
+}
+
+// What a course would cost, and why, as in "£1,100 for 3 miles, 1 lock".
+pub fn estimate(built: Network, builder: Company, course: [Site]) -> Text {
+  works = built.works_for(builder, course)
+  counts = [
+    (works.miles, "mile"),
+    (works.levels, builder.level_work),
+    (works.tunnels, "tunnel"),
+    (works.bridges, "bridge"),
+  ]
+  var items = List<Text>()
+  for (count, noun) in counts {
+    if count > 0 { items.push(count.with_noun(noun, "{noun}s")) }
+  }
+
+  "{pounds(works.cost(builder))} for {items.join(", ")}"
+}
+
+pub fn standings(duel: Game) -> Text {
+  var rows: List<List<Text>> = [["Company", "Capital", "Tolls", "Works", "Cash"]]
+  for company in Company.all {
+    rows.push([
+      company.title,
+      pounds(game.starting_cash),
+      pounds(duel.earned(company)),
+      pounds(duel.spent(company)),
+      pounds(duel.cash(company)),
+    ])
+  }
+
+  unicode.format_table(rows, [:left, :right, :right, :right, :right])
+}
+
+pub fn final_result(duel: Game) -> Text {
+  winner = duel.richer() else return "The duel is a draw.\n"
+  "The {winner.title} company wins by {pounds(duel.cash(winner) - duel.cash(winner.rival()))}.\n"
+}
