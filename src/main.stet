@@ -1,21 +1,28 @@
+// Passes each line of standard input to the session, and prints its answer.
 import cli
-import random
-import ./land { Town }
+import io
+import ./game
+import ./session { Session }
 
-// A duel between a canal company and a road company.
+// A duel between a canal company and a road company, for the tolls on the same freight.
 data Options {
-  seed: u64?,  // the same seed gives the same countryside
+  seed: u64?,  // the same seed gives the same countryside and cargo
 }
 
 Options is cli.Cli { seed as "--seed N" }
 
+fn play(options: Options) {
+  seed = options.seed else u64(Random.below(1_000_000))
+  var sitting = Session(game.generate(seed)), input = io.stdin()
+  io.write_stdout("Canal Over Turnpike, seed {seed}\n{sitting.start()}")
+  while not sitting.is_finished() {
+    typed: Text = if input.read_line() is some(line) { line.utf8_lossy() } else { "quit" }
+    io.write_stdout(sitting.answer(typed))
+  }
+}
+
 fn main() -> u8 {
   options = cli.read<Options>("canal-over-turnpike") catch e { return cli.report(e) }
-  var rng = random.new(options.seed else u64(Random.below(1_000_000)))
-  countryside = land.generate(edit rng)
-  for town in Town.all {
-    Console.print("{town.title} {land.site_name(countryside.site_of(town))}")
-  }
-
+  play(options) catch e { return io.report(1, "canal-over-turnpike: {e}") }
   0
 }

@@ -70,6 +70,15 @@ pub fn Network.owner_of_mile(self, a: Site, b: Site) -> Company? {
   @lines.first_where(line => line.has_mile(a, b))?.owner
 }
 
+pub fn Network.lines_of(self, company: Company) -> List<LineId> {
+  var ids = List<LineId>()
+  for id, line in @lines {
+    if line.owner == company { ids.push(id) }
+  }
+
+  ids
+}
+
 // Each company numbers its own lines: C1, C2 and so on, or R1, R2.
 pub fn Network.line_name(self, id: LineId) -> Text {
   owner = @lines[id].owner

@@ -2,7 +2,7 @@
 # Tries the built program, $PROGRAM, in an empty folder.
 set -eu
 
-"$PROGRAM" --seed 1 > first
-"$PROGRAM" --seed 1 > second
+"$PROGRAM" --seed 1 < /dev/null > first
+"$PROGRAM" --seed 1 < /dev/null > second
 cmp first second
 grep -q Ashby first

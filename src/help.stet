@@ -1,0 +1,55 @@
+// The pages that explain the game. The numbers in them come from the rules' own constants.
+import ./commands { default_toll }
+import ./company { Company }
+import ./freight { transfer_fee }
+import ./game { rounds, starting_cash }
+import ./network { bridge_cost, tunnel_cost, wharf_cost }
+import ./reports { pounds }
+
+pub fn command_list() -> Text {
+  """
+    survey A c4 B   price the cheapest line through these places
+    build A B at 8  build that line, at this toll (or {default_toll}, if you leave it out)
+    wharf c4        add a wharf at a bridge
+    toll C1 12      set a line's toll, in pounds a ton for each mile
+    toll all 12     set the toll on all your lines
+    forecast        see where cargo would go at the tolls now posted
+    undo            start this turn again
+    done            end your turn
+    accounts 2      see a round's shipments (or the last round's, with no number)
+    map, cargo, lines, cash, rules, help, quit
+    A place is a town's name or letter, or a site such as c4.
+
+    """
+}
+
+pub fn rules() -> Text {
+  canal = Company.canal
+  road = Company.road
+  """
+    Each company starts with {pounds(starting_cash)}. The one with more cash after {rounds} rounds wins.
+    The canal leads the odd rounds, and the road the even ones. In its turn a company
+    may build one line, add wharves and set its tolls. After both turns, cargo moves.
+
+    Building
+      A canal costs {pounds(canal.mile_cost)} a mile, and {pounds(canal.level_cost)} for a lock at each level up or down.
+      A road costs {pounds(road.mile_cost)} a mile, and {pounds(road.level_cost)} for a cutting at each level up or down.
+      A tunnel through a crag costs {pounds(tunnel_cost)}.
+      Meeting or crossing the rival's line outside a town takes a bridge, for {pounds(bridge_cost)}.
+      A mile between two sites holds one line. Your own lines join where they touch.
+      Each town has a wharf, and either company can add one at a bridge, for {pounds(wharf_cost)}.
+
+    Freight
+      A ton's fare is the toll for each mile it travels, and {pounds(transfer_fee)} to the porters each
+      time it changes carriers at a wharf. Cargo takes the route with the lowest fare,
+      or stays home if that's more than its worth. Tolls are a company's only income.
+
+    Ties: of the routes with the lowest fare, cargo takes
+      1. the one with the fewest transfers, then
+      2. the one with the fewest miles, then
+      3. the one that starts with the company that leads the round, then
+      4. where they first part, the one that takes the older mile. A line is built
+         from its first place to its last, and any mile comes before a transfer.
+
+    """
+}

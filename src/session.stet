@@ -1,0 +1,160 @@
+// The conversation: takes each line that's typed, and returns the lines to print.
+import ./commands { Command, Mistake, Page }
+import ./game { Game, Move, Refusal }
+import ./help
+import ./land { Site, site_name }
+import ./map
+import ./network { Obstacle }
+import ./reports { pounds }
+import ./survey
+
+pub type Session {
+  duel: Game,
+  turn_start: Game,
+  // Kept as text, since the margin that a shipment was lost by depends on that round's tolls.
+  printed_accounts: List<Text> = [],
+  has_quit: Bool = false,
+}
+
+table Snag    | message: Str {
+  no_course   | "No free course runs through those places without touching itself."
+  no_accounts | "That round hasn't been played."
+  no_lines    | "You have no lines yet."
+}
+
+pub fn Session.new(take duel: Game) -> Session { Session { duel, turn_start: duel } }
+
+pub fn Session.is_finished(self) -> Bool { @has_quit or @duel.is_over() }
+
+pub fn Session.start(edit self) -> Text {
+  "Type help for the commands, and rules for the rules.\n\n" + reports.trades(@duel) + @begin_turn()
+}
+
+// A command that's refused changes nothing.
+pub fn Session.answer(edit self, typed: Str) -> Text {
+  require not @is_finished()
+
+  if typed.is_blank() { return "" }
+  @obey(commands.parse(@duel.network, typed)) catch e {
+    reason: Text = match e {
+      Mistake(mistake) => mistake.message
+      Snag(snag) => snag.message
+      Refusal(refusal) => explain_refusal(refusal)
+      Obstacle(obstacle) => explain_obstacle(obstacle)
+    }
+
+    "{reason}\n"
+  }
+}
+
+fn Session.obey(edit self, command: Command) -> Text {
+  match command {
+    :show(page) => @show(page)
+    :accounts(round) => @accounts(round else @duel.accounts.size)
+    :survey(places) => {
+      course = @course_through(places)
+      "{course.map(site => site_name(site)).join(" ")}\n"
+        + "It would cost {reports.estimate(@duel.network, @duel.mover(), course)}.\n"
+    }
+    :build(places, toll) => @play(:line(@course_through(places), toll)) + @cash_left()
+    :wharf(site) => @play(:wharf(site)) + @cash_left()
+    :toll(id, toll) => @play(:toll(id, toll))
+    :toll_all(toll) => {
+      own = @duel.network.lines_of(@duel.mover())
+      if own.is_empty() { fail Snag.no_lines }
+      own.map(id => @play(:toll(id, toll))).join("")
+    }
+    :undo => {
+      @duel = @turn_start
+      "Your turn starts again.\n"
+    }
+    :done => @end_turn() + @begin_turn()
+    :quit => {
+      @has_quit = true
+      "The duel is left unfinished.\n"
+    }
+  }
+}
+
+fn Session.show(self, page: Page) -> Text {
+  match page {
+    :map => map.draw(@duel.network)
+    :cargo => reports.trades(@duel)
+    :lines => reports.lines(@duel.network)
+    :forecast =>
+      "If nothing else changes this round:\n" + reports.accounts(@duel.network, @duel.forecast())
+    :cash => reports.standings(@duel)
+    :rules => help.rules()
+    :help => help.command_list()
+  }
+}
+
+fn Session.accounts(self, round: Int) -> Text {
+  if round < 1 or round > @printed_accounts.size { fail Snag.no_accounts }
+  @printed_accounts[round - 1]
+}
+
+fn Session.course_through(self, places: [Site]) -> List<Site> {
+  course = survey.course_through(@duel.network, @duel.mover(), places) else fail Snag.no_course
+  if @duel.network.obstacle_to_line(course) is some(obstacle) { fail obstacle }
+  course
+}
+
+fn Session.cash_left(self) -> Text { "That leaves {pounds(@duel.cash(@duel.mover()))}.\n" }
+
+// Makes a move, and returns the news of it.
+fn Session.play(edit self, move: Move) -> Text {
+  company = @duel.mover()
+  before = @duel.network
+  @duel.play(move)
+  news = match move {
+    :line(course, toll) =>
+      "builds {@duel.network.line_name(before.lines.size)}, {reports.landmarks(before, course)}, "
+        + "at a toll of {toll}.\n  It costs {reports.estimate(before, company, course)}"
+    :wharf(site) => "builds a wharf at {site_name(site)} for {pounds(network.wharf_cost)}"
+    :toll(id, toll) =>
+      "sets the toll on {before.line_name(id)} to {toll} (it was {before.lines[id].toll})"
+  }
+
+  "{company.title} {news}.\n"
+}
+
+fn Session.end_turn(edit self) -> Text {
+  round = @duel.round()
+  @duel.end_turn()
+  shipments = @duel.accounts.get(round - 1) else return ""
+  page = "Accounts for round {round}\n" + reports.accounts(@duel.network, shipments)
+  @printed_accounts.push(page)
+  "\n{page}\n{reports.standings(@duel)}"
+}
+
+fn Session.begin_turn(edit self) -> Text {
+  if @duel.is_over() { return "\n{@show(:map)}\n{reports.final_result(@duel)}" }
+  @turn_start = @duel
+  "{@turn_heading()}{@show(:map)}\n{@show(:lines)}\n"
+    + "{@duel.mover().title} has {pounds(@duel.cash(@duel.mover()))}. Build, set your tolls, and type done.\n"
+}
+
+fn Session.turn_heading(self) -> Text {
+  role = if @duel.is_leaders_turn { "leads" } else { "has the last word" }
+  "\n== Round {@duel.round()} of {game.rounds}: {@duel.mover().title} {role} ==\n"
+}
+
+fn explain_refusal(refusal: Refusal) -> Text {
+  match refusal {
+    :already_built => "You can build one line a turn. Type undo to choose another."
+    :not_your_line => "That line is your rival's."
+    :too_poor(cost, cash) => "That costs {pounds(cost)}, and you have {pounds(cash)}."
+  }
+}
+
+fn explain_obstacle(obstacle: Obstacle) -> Text {
+  match obstacle {
+    :too_short => "A line has to be at least a mile long."
+    :not_neighbors(a, b) => "{site_name(a)} and {site_name(b)} aren't a mile apart."
+    :revisits(site) => "A line can't pass {site_name(site)} twice."
+    :mile_taken(a, b) => "There's already a line between {site_name(a)} and {site_name(b)}."
+    :no_bridge(site) => "A wharf needs a bridge, and there's none at {site_name(site)}."
+    :has_wharf(site) => "There's already a wharf at {site_name(site)}."
+  }
+}

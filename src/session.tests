@@ -1,0 +1,71 @@
+import ./fixtures { plain }
+import ./freight { Trade }
+
+fn coal_session() -> Session {
+  Session(Game(plain(), [Trade { from: :ashby, to: :burslem, tons: 5, worth: 50 }]))
+}
+
+fn Session.answer_all(edit self, script: Str) -> Text {
+  script.split(';').map(typed => @answer(typed)).join("")
+}
+
+test "two owners share a shipment through a new wharf" {
+  var sitting = coal_session()
+  expect sitting.answer("build Ashby c2 at 20")
+    == "Canal builds C1, Ashby - c2, at a toll of 20.\n  It costs £200 for 1 mile.\nThat leaves £3,800.\n"
+  printed = sitting.answer_all("done; build c2 B; wharf c2; toll all 25; done")
+  expect printed.contains("5t coal  Ashby  Burslem     50    50  won 100  won 125  C1 [c2] R1\n")
+  expect printed.contains("Road      £4,000   £125  £1,000  £3,125\n")
+  expect printed.contains("== Round 2 of 10: Road leads ==")
+}
+
+test "old accounts don't change with the tolls" {
+  var sitting = coal_session()
+  _ = sitting.answer_all("build A B; done; build A B; done")
+  first = sitting.answer("accounts")
+  expect first.contains("lost by 20")
+  _ = sitting.answer_all("toll R1 1; done; done")
+  expect sitting.answer("accounts 1") == first
+  expect sitting.answer("accounts").contains("lost by 16")
+}
+
+test "undo goes back to the start of the turn, and no further" {
+  var sitting = coal_session()
+  _ = sitting.answer_all("build A B; done")
+  before = sitting.duel
+  _ = sitting.answer_all("build c1 c3; wharf c2; undo; undo")
+  expect sitting.duel == before
+}
+
+test "a refusal or a survey explains itself, and changes nothing" {
+  var sitting = coal_session()
+  _ = sitting.answer_all("build A B; done")
+  before = sitting.duel
+  (typed, reply) = each(
+    ("survey c1 c3", "c1 c2 c3\nIt would cost £1,000 for 2 miles, 1 bridge."),
+    ("survey A A", "A line has to be at least a mile long."),
+    ("build a1 o9", "That costs £6,600, and you have £4,000."),
+    ("build A C A", "No free course runs through those places without touching itself."),
+    ("toll C1 0", "That line is your rival's."),
+    ("toll all 0", "You have no lines yet."),
+    ("wharf c2", "A wharf needs a bridge, and there's none at c2."),
+    ("accounts", "That round hasn't been played."),
+    ("accounts -9223372036854775808", "That round hasn't been played."),
+  )
+  expect sitting.answer(typed) == "{reply}\n"
+  expect sitting.duel == before
+}
+
+const phrases = [
+  "done", "done", "done", "undo", "forecast", "map", "lines", "cargo", "cash", "rules", "help",
+  "accounts", "build A B", "build c1 c3 at 0", "build A E F B at 3", "wharf c2", "toll all 7",
+  "toll C1 999",
+]
+
+test "whatever is typed, the answer is whole lines" (script: List<(u8, Text?)>) {
+  var sitting = coal_session()
+  for (choice, junk) in script {
+    if sitting.is_finished() { return }
+    expect sitting.answer("{phrases[choice % phrases.size]} {junk else ""}").ends_with("\n")
+  }
+}
