@@ -1,0 +1,49 @@
+import ./fixtures { line, network_of }
+
+fn coal_market(favored: Company) -> Market {
+  Market { trades: [Trade { from: :ashby, to: :cromford, tons: 2, worth: 100 }], favored }
+}
+
+test "a bottleneck takes all that the cargo has left to pay" {
+  built = network_of([line(:road, "b2 c2 d2", 10), line(:canal, "d2 e2 f2")])
+  expect coal_market(:road).best_toll(built, 1) == Trial { toll: 37, ton_miles: 4, income: 148 }
+}
+
+test "a rival is undercut, or matched if the tie is won" {
+  var built =
+    network_of([line(:road, "b2 b1 c1 d1 e1 f1 f2", 9), line(:canal, "b2 b3 c3 d3 e3 f3 f2", 999)])
+  expect coal_market(:canal).best_toll(built, 1).toll == 9
+  coal_market(:road).tune_tolls(edit built, :canal)
+  expect built.lines.map(way => way.toll) == [9, 8]
+}
+
+type SmallToll = Int where 0 <= it <= 15
+type SmallWorth = u16 where it <= 60
+
+test "skipping tolls never misses the best one" (
+  tolls: [SmallToll; 3],
+  worths: [SmallWorth; 3],
+  favored: Company,
+) {
+  var built = network_of([
+    line(:canal, "b2 c2 d2"),
+    line(:canal, "d2 e2 f2", tolls[0]),
+    line(:road, "b2 b1 c1 d1 d2", tolls[1]),
+    line(:road, "b2 b3 b4", tolls[2]),
+  ])
+  trades: List<Trade> = [
+    Trade { from: :ashby, to: :burslem, tons: 2, worth: worths[0] },
+    Trade { from: :ashby, to: :cromford, tons: 5, worth: worths[1] },
+    Trade { from: :cromford, to: :elland, tons: 3, worth: worths[2] },
+  ]
+  market = Market { trades, favored }
+
+  // No cargo here can pay more than 30 a mile for two miles.
+  var most = 0
+  for toll in 0..=31 {
+    built.set_toll(0, toll)
+    most = max(most, market.income(built, :canal))
+  }
+
+  expect market.best_toll(built, 0).income == most
+}
