@@ -2,7 +2,7 @@
 // it to bottlenecks: the links that much cargo needs, and that have no cheap way round.
 import ./game { Game, Move }
 import ./land { Site }
-import ./network { max_toll }
+import ./network { LineId, Network, Toll }
 import ./pricing { Market }
 import ./survey { Survey }
 
@@ -10,31 +10,42 @@ import ./survey { Survey }
 const lasting_percent = 70
 
 // The moves to make, in order, before ending the turn.
-pub fn plan_turn(take duel: Game) -> List<Move> {
+pub fn plan_turn(duel: Game) -> List<Move> {
   require not duel.is_over()
 
-  // Wharves come first, since one may save the cost of a whole line.
-  var moves = List<Move>()
-  for site in copy duel.network.bridges {
-    with_wharf = after(duel, :wharf(site)) else continue
-    if profit(duel, with_wharf, expected_income(with_wharf) - expected_income(duel)) > 0 {
-      moves.push(:wharf(site))
-      duel = with_wharf
-    }
+  // The cheaper remedies come first, or a line would get the credit for traffic that a change of
+  // toll or a wharf could have won.
+  draft = with_best_line(with_wharves(with_tuned_tolls(duel, outlook(duel))))
+  this_round = Market { trades: duel.trades_in(duel.round()), favored: duel.leader() }
+  moves_between(duel.network, with_tuned_tolls(draft, this_round).network)
+}
+
+fn moves_between(before: Network, planned: Network) -> List<Move> {
+  var moves = planned.lines[before.lines.size..].map(line => Move.line(line.course, line.toll))
+  for site in planned.wharves[before.wharves.size..] { moves.push(:wharf(site)) }
+  for id, line in before.lines {
+    if planned.lines[id].toll != line.toll { moves.push(:toll(id, planned.lines[id].toll)) }
   }
 
-  project = best_line(duel)
-  for move in project {
-    duel = after(duel, move) else panic("the project was tried on this game")
-  }
-
-  moves + with_tolls(duel, project)
+  moves
 }
 
 // The game after a move, or none if the rules or the company's cash don't allow it.
-fn after(take duel: Game, move: Move) -> Game? {
-  duel.play(move) catch _ { return none }
-  duel
+fn after(duel: Game, move: Move) -> Game? {
+  var changed = copy duel
+  changed.play(move) catch _ { return none }
+  changed
+}
+
+fn with_toll(duel: Game, id: LineId, toll: Toll) -> Game {
+  after(duel, :toll(id, toll)) else panic("the line is the computer's own")
+}
+
+fn with_tuned_tolls(duel: Game, market: Market) -> Game {
+  var priced = copy duel.network, draft = copy duel
+  market.tune_tolls(edit priced, duel.mover())
+  for id in priced.lines_of(duel.mover()) { draft = with_toll(draft, id, priced.lines[id].toll) }
+  draft
 }
 
 // Projects are judged on the cargo that will be offered halfway from now to the end.
@@ -50,25 +61,29 @@ fn profit(duel: Game, changed: Game, gain_each_round: Int) -> Int {
   gain_each_round * rounds_left * lasting_percent / 100 - cost
 }
 
-// The most profitable line, with a wharf if it ends on the rival's. It's empty if no line would
-// pay.
-fn best_line(duel: Game) -> List<Move> {
-  income = expected_income(duel)
-  var best = List<Move>(), best_profit = 0
-  for course in candidate_courses(duel) {
-    var project: List<Move> = [:line(course, max_toll)]
-    var changed = after(duel, project[0]) else continue
-    wharf = Move.wharf(course[course.size - 1])
-    if after(changed, wharf) is some(with_wharf) {
-      project.push(wharf)
-      changed = with_wharf
+fn with_wharves(take duel: Game) -> Game {
+  for site in copy duel.network.bridges {
+    changed = after(duel, :wharf(site)) else continue
+    if profit(duel, changed, expected_income(changed) - expected_income(duel)) > 0 {
+      duel = changed
     }
+  }
 
-    trial = outlook(duel).best_toll(changed.network, duel.network.lines.size)
+  duel
+}
+
+// Builds the most profitable line, if any would pay, with a wharf if it ends on the rival's.
+fn with_best_line(duel: Game) -> Game {
+  income = expected_income(duel)
+  id = duel.network.lines.size
+  var best = copy duel, best_profit = 0
+  for course in candidate_courses(duel) {
+    with_line = after(duel, :line(course, 0)) else continue
+    changed = after(with_line, :wharf(course[course.size - 1])) else with_line
+    trial = outlook(duel).best_toll(changed.network, id)
     expected = profit(duel, changed, trial.income - income)
     if expected > best_profit {
-      project[0] = :line(course, trial.toll)
-      best = project
+      best = with_toll(changed, id, trial.toll)
       best_profit = expected
     }
   }
@@ -95,23 +110,4 @@ fn candidate_courses(duel: Game) -> List<List<Site>> {
   }
 
   courses
-}
-
-// Adds the changes of toll to a project's moves, which `duel` has already had. A new line is simply
-// opened at its toll.
-fn with_tolls(duel: Game, take moves: List<Move>) -> List<Move> {
-  var priced = copy duel.network
-  Market { trades: duel.trades_in(duel.round()), favored: duel.leader() }.tune_tolls(
-    edit priced,
-    duel.mover(),
-  )
-  for id, line in priced.lines {
-    if duel.has_built_line and id == priced.lines.size - 1 {
-      moves[0] = :line(line.course, line.toll)
-    } else if line.toll != duel.network.lines[id].toll {
-      moves.push(:toll(id, line.toll))
-    }
-  }
-
-  moves
 }

@@ -3,7 +3,7 @@ import server/scenarios { run_command }
 
 test "two people can play to the end" with scenarios {
   scenarios.run(main, autostart: false, () => {
-    played = run_command("--seed 1", input: "build a1 b1\r\n" + "done\n".repeat(25))
+    played = run_command("--seed 1 --play both", input: "build a1 b1\r\n" + "done\n".repeat(25))
     expect played.exit_code == 0 and played.stderr == ""
     expect played.stdout.starts_with("Canal Over Turnpike, seed 1\n")
     expect played.stdout.count("Accounts for round") == 10

@@ -15,10 +15,11 @@ pub fn Market.income(self, built: Network, company: Company) -> Int {
 }
 
 // The toll that earns the line's owner most, if no other toll changes.
-pub fn Market.best_toll(self, take built: Network, id: LineId) -> Trial {
-  free = @try_toll(edit built, id, 0)
-  dearest = @try_toll(edit built, id, max_toll)
-  @best_between(edit built, id, free, dearest)
+pub fn Market.best_toll(self, built: Network, id: LineId) -> Trial {
+  var draft = copy built
+  free = @try_toll(edit draft, id, 0)
+  dearest = @try_toll(edit draft, id, max_toll)
+  @best_between(edit draft, id, free, dearest)
 }
 
 // A higher toll never brings a line more traffic. So where two tolls get the same traffic, no cargo

@@ -1,5 +1,7 @@
 // The conversation: takes each line that's typed, and returns the lines to print.
 import ./commands { Command, Mistake, Page }
+import ./company { Company }
+import ./computer
 import ./game { Game, Move, Refusal }
 import ./help
 import ./land { Site, site_name }
@@ -10,6 +12,7 @@ import ./survey
 
 pub type Session {
   duel: Game,
+  people: List<Company>,  // The computer runs any other company.
   turn_start: Game,
   // Kept as text, since the margin that a shipment was lost by depends on that round's tolls.
   printed_accounts: List<Text> = [],
@@ -22,7 +25,9 @@ table Snag    | message: Str {
   no_lines    | "You have no lines yet."
 }
 
-pub fn Session.new(take duel: Game) -> Session { Session { duel, turn_start: duel } }
+pub fn Session.new(take duel: Game, people: [Company]) -> Session {
+  Session { duel, people, turn_start: duel }
+}
 
 pub fn Session.is_finished(self) -> Bool { @has_quit or @duel.is_over() }
 
@@ -128,11 +133,32 @@ fn Session.end_turn(edit self) -> Text {
   "\n{page}\n{reports.standings(@duel)}"
 }
 
+// Plays the computer's turns, until a person has to move or the duel is over.
 fn Session.begin_turn(edit self) -> Text {
-  if @duel.is_over() { return "\n{@show(:map)}\n{reports.final_result(@duel)}" }
-  @turn_start = @duel
-  "{@turn_heading()}{@show(:map)}\n{@show(:lines)}\n"
-    + "{@duel.mover().title} has {pounds(@duel.cash(@duel.mover()))}. Build, set your tolls, and type done.\n"
+  var news = ""
+  while not @duel.is_over() {
+    news += @turn_heading()
+    if @people.has(@duel.mover()) {
+      @turn_start = @duel
+      return news + @briefing()
+    }
+
+    news += @computer_turn() + @end_turn()
+  }
+
+  "{news}\n{@show(:map)}\n{reports.final_result(@duel)}"
+}
+
+fn Session.computer_turn(edit self) -> Text {
+  moves = computer.plan_turn(@duel)
+  if moves.is_empty() { return "{@duel.mover().title} changes nothing.\n" }
+  moves.map(move => @play(move)).join("") catch _ { panic("the computer has tried its moves") }
+}
+
+fn Session.briefing(self) -> Text {
+  company = @duel.mover()
+  "{@show(:map)}\n{@show(:lines)}\n"
+    + "{company.title} has {pounds(@duel.cash(company))}. Build, set your tolls, and type done.\n"
 }
 
 fn Session.turn_heading(self) -> Text {

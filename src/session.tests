@@ -1,8 +1,8 @@
 import ./fixtures { plain }
 import ./freight { Trade }
 
-fn coal_session() -> Session {
-  Session(Game(plain(), [Trade { from: :ashby, to: :burslem, tons: 5, worth: 50 }]))
+fn coal_session(people: [Company] = Company.all) -> Session {
+  Session(Game(plain(), [Trade { from: :ashby, to: :burslem, tons: 5, worth: 50 }]), people)
 }
 
 fn Session.answer_all(edit self, script: Str) -> Text {
@@ -17,6 +17,19 @@ test "two owners share a shipment through a new wharf" {
   expect printed.contains("5t coal  Ashby  Burslem     50    50  won 100  won 125  C1 [c2] R1\n")
   expect printed.contains("Road      £4,000   £125  £1,000  £3,125\n")
   expect printed.contains("== Round 2 of 10: Road leads ==")
+}
+
+test "the computer takes its turns, and says what it did" {
+  var sitting = coal_session([:road])
+  opening = sitting.start()
+  expect opening.contains("Canal leads ==\nCanal builds C1, Ashby - Burslem, at a toll of 25.\n")
+  expect opening.ends_with("Road has £4,000. Build, set your tolls, and type done.\n")
+
+  printed = sitting.answer_all("build A B at 10; done; done")
+  expect printed.contains("lost by 10  won 200")
+
+  // Matching the fare is enough, since the canal is the shorter.
+  expect printed.contains("Canal sets the toll on C1 to 20 (it was 25).\n")
 }
 
 test "old accounts don't change with the tolls" {
