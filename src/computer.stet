@@ -6,8 +6,8 @@ import ./network { LineId, Network, Toll }
 import ./pricing { Market }
 import ./survey { Survey }
 
-// The share of a project's gain that's expected to survive the rival's replies.
-const lasting_percent = 70
+// A project has to pay for itself within this many rounds.
+const horizon = 6
 
 // The moves to make, in order, before ending the turn.
 pub fn plan_turn(duel: Game) -> List<Move> {
@@ -48,25 +48,28 @@ fn with_tuned_tolls(duel: Game, market: Market) -> Game {
   draft
 }
 
-// Projects are judged on the cargo that will be offered halfway from now to the end.
+// Projects are judged on all the cargo that will be offered within the horizon, as if it went at
+// once.
 fn outlook(duel: Game) -> Market {
-  Market { trades: duel.trades_in((duel.round() + game.rounds) / 2), favored: duel.mover().rival() }
+  last_round = min(duel.round() + horizon - 1, game.rounds)
+  var trades = copy duel.trades_in(last_round)
+  for position, edit trade in trades {
+    first_round = max(duel.round(), game.opening_round(position))
+    trade.tons *= u8(last_round - first_round + 1)
+  }
+
+  Market { trades, favored: duel.mover().rival() }
 }
 
-fn expected_income(duel: Game) -> Int { outlook(duel).income(duel.network, duel.mover()) }
-
-fn profit(duel: Game, changed: Game, gain_each_round: Int) -> Int {
-  rounds_left = game.rounds - duel.accounts.size
-  cost = changed.spent(duel.mover()) - duel.spent(duel.mover())
-  gain_each_round * rounds_left * lasting_percent / 100 - cost
+// The cash that the company expects to have at the horizon.
+fn prospects(duel: Game) -> Int {
+  duel.cash(duel.mover()) + outlook(duel).income(duel.network, duel.mover())
 }
 
 fn with_wharves(take duel: Game) -> Game {
   for site in copy duel.network.bridges {
     changed = after(duel, :wharf(site)) else continue
-    if profit(duel, changed, expected_income(changed) - expected_income(duel)) > 0 {
-      duel = changed
-    }
+    if prospects(changed) > prospects(duel) { duel = changed }
   }
 
   duel
@@ -74,17 +77,16 @@ fn with_wharves(take duel: Game) -> Game {
 
 // Builds the most profitable line, if any would pay, with a wharf if it ends on the rival's.
 fn with_best_line(duel: Game) -> Game {
-  income = expected_income(duel)
   id = duel.network.lines.size
-  var best = copy duel, best_profit = 0
+  var best = copy duel, best_prospects = prospects(duel)
   for course in candidate_courses(duel) {
     with_line = after(duel, :line(course, 0)) else continue
     changed = after(with_line, :wharf(course[course.size - 1])) else with_line
     trial = outlook(duel).best_toll(changed.network, id)
-    expected = profit(duel, changed, trial.income - income)
-    if expected > best_profit {
+    expected = changed.cash(duel.mover()) + trial.income
+    if expected > best_prospects {
       best = with_toll(changed, id, trial.toll)
-      best_profit = expected
+      best_prospects = expected
     }
   }
 

@@ -25,3 +25,10 @@ test "it builds nothing that can't pay for itself in the rounds that are left" {
   while duel.round() < game.rounds { duel.end_turn() }
   expect plan_turn(duel) == []
 }
+
+test "it serves today's cargo before a richer trade that opens later" {
+  today = Trade { from: :ashby, to: :burslem, tons: 5, worth: 50 }
+  later = Trade { from: :goole, to: :hythe, tons: 9, worth: 50 }
+  worthless = List.filled(12, Trade { ..today, worth: 0 })
+  expect plan_turn(Game(plain(), [today] + worthless + [later])) == [:line(sites("b2 c2 d2"), 25)]
+}
