@@ -15,9 +15,16 @@ pub fn plan_turn(duel: Game) -> List<Move> {
 
   // The cheaper remedies come first, or a line would get the credit for traffic that a change of
   // toll or a wharf could have won.
-  draft = with_best_line(with_wharves(with_tuned_tolls(duel, outlook(duel))))
-  this_round = Market { trades: duel.trades_in(duel.round()), favored: duel.leader() }
-  moves_between(duel.network, with_tuned_tolls(draft, this_round).network)
+  draft = with_best_line(with_wharves(with_tuned_tolls(duel)))
+  moves_between(duel.network, priced_for_this_round(draft))
+}
+
+fn priced_for_this_round(duel: Game) -> Network {
+  market = Market { trades: duel.trades_in(duel.round()), favored: duel.leader() }
+  var priced = copy duel.network
+  market.tune_tolls(edit priced, duel.mover())
+  if duel.is_leaders_turn { market.guard_tolls(edit priced, duel.mover()) }
+  priced
 }
 
 fn moves_between(before: Network, planned: Network) -> List<Move> {
@@ -41,9 +48,9 @@ fn with_toll(duel: Game, id: LineId, toll: Toll) -> Game {
   after(duel, :toll(id, toll)) else panic("the line is the computer's own")
 }
 
-fn with_tuned_tolls(duel: Game, market: Market) -> Game {
+fn with_tuned_tolls(duel: Game) -> Game {
   var priced = copy duel.network, draft = copy duel
-  market.tune_tolls(edit priced, duel.mover())
+  outlook(duel).tune_tolls(edit priced, duel.mover())
   for id in priced.lines_of(duel.mover()) { draft = with_toll(draft, id, priced.lines[id].toll) }
   draft
 }

@@ -61,3 +61,27 @@ pub fn Market.tune_tolls(self, edit built: Network, company: Company) {
     if income == before { return }
   }
 }
+
+// For the company that moves first: cuts its tolls as far as pays, once the rival has replied to
+// them.
+pub fn Market.guard_tolls(self, edit built: Network, company: Company) {
+  var income = @income_after_reply(built, company)
+  for id in built.lines_of(company) {
+    unguarded = built.lines[id].toll
+    for percent in [80, 60, 40] {
+      var draft = copy built
+      draft.set_toll(id, unguarded * percent / 100)
+      guarded_income = @income_after_reply(draft, company)
+      if guarded_income > income {
+        built = draft
+        income = guarded_income
+      }
+    }
+  }
+}
+
+fn Market.income_after_reply(self, built: Network, company: Company) -> Int {
+  var replied = copy built
+  @tune_tolls(edit replied, company.rival())
+  @income(replied, company)
+}

@@ -17,6 +17,19 @@ test "a rival is undercut, or matched if the tie is won" {
   expect built.lines.map(way => way.toll) == [9, 8]
 }
 
+test "a leader cuts its toll until undercutting it no longer pays" {
+  // The road has Elland's wool to itself, and would have to charge that less to win the coal too.
+  var built = network_of([line(:canal, "b2 c2 d2", 50), line(:road, "b4 b3 b2 b1 c1 d1 d2", 50)])
+  trades: List<Trade> = [
+    Trade { from: :ashby, to: :burslem, tons: 2, worth: 100 },
+    Trade { from: :elland, to: :ashby, tons: 2, worth: 100 },
+  ]
+  market = Market { trades, favored: :canal }
+  expect market.income_after_reply(built, :canal) == 0
+  market.guard_tolls(edit built, :canal)
+  expect built.lines[0].toll == 30 and market.income_after_reply(built, :canal) == 120
+}
+
 type SmallToll = Int where 0 <= it <= 15
 type SmallWorth = u16 where it <= 60
 
