@@ -6,7 +6,7 @@ import ./land { Land, Site, Town }
 import ./network { Line, LineId, Network, Toll }
 
 pub const rounds = 10
-pub const starting_cash = 4000
+pub const starting_cash = 6000
 const opening_trades = 10
 
 pub type Move = line(course: List<Site>, toll: Toll) | wharf(Site) | toll(LineId, Toll)

@@ -20,12 +20,12 @@ test "building is paid for at once, and tolls come in after both turns" {
   duel.play(:line(sites("b2 c2 d2"), 10))
   duel.play(:toll(0, 25))
   duel.end_turn()
-  expect duel.cash(:canal) == 3600
+  expect duel.cash(:canal) == 5600
 
   duel.play(:line(sites("c1 c2 c3"), 10))
   duel.play(:wharf(at("c2")))
   duel.end_turn()
-  expect (duel.cash(:canal), duel.cash(:road)) == (3850, 2700)
+  expect (duel.cash(:canal), duel.cash(:road)) == (5850, 4800)
   expect duel.richer() == :canal
 }
 
@@ -39,9 +39,10 @@ test "a company builds one line a turn, and sets only its own tolls" {
 
 test "a company may spend its last pound, and no more" {
   var duel = coal_game()
-  twenty_miles = "a1 b1 c1 d1 e1 f1 g1 h1 i1 j1 k1 l1 m1 n1 o1 o2 o3 o4 o5 o6 o7"
-  expect duel.play(:line(sites("{twenty_miles} o8"), 1)) fails Refusal.too_poor(4200, 4000)
-  duel.play(:line(sites(twenty_miles), 1))
+  thirty_miles =
+    "a1 b1 c1 d1 e1 f1 g1 h1 i1 j1 k1 l1 m1 n1 o1 o2 o3 o4 o5 o6 o7 o8 o9 n9 m9 l9 k9 j9 i9 h9 g9"
+  expect duel.play(:line(sites("{thirty_miles} f9"), 1)) fails Refusal.too_poor(6200, 6000)
+  duel.play(:line(sites(thirty_miles), 1))
   expect duel.cash(:canal) == 0
 }
 

@@ -3,18 +3,18 @@ import ./fixtures { at, line, network_of, plain, sites }
 test "a canal is cheaper on the level, and pays for a lock at each level up or down" {
   course = sites("b2 c2 d2")
   level = Network(plain()).works_for(:canal, course)
-  expect (level.cost(:canal), level.cost(:road)) == (400, 600)
+  expect (level.cost(:canal), level.cost(:road)) == (400, 500)
 
   var hilly = plain()
   hilly.heights[at("c2")] = 2
   works = Network(hilly).works_for(:canal, course)
   expect works == Works { miles: 2, levels: 4, tunnels: 0, bridges: 0 }
-  expect (works.cost(:canal), works.cost(:road)) == (2400, 1000)
+  expect (works.cost(:canal), works.cost(:road)) == (2400, 900)
 }
 
 test "a company tunnels through a crag once" {
   var built = Network(Land { ..plain(), crags: sites("c2") })
-  expect built.works_for(:road, sites("b2 c2 d2")).cost(:road) == 2100
+  expect built.works_for(:road, sites("b2 c2 d2")).cost(:road) == 2000
   built.add_line(line(:road, "b2 c2 d2"))
   expect built.works_for(:road, sites("c2 c3")).tunnels == 0
   expect built.works_for(:canal, sites("c2 c3")).tunnels == 1

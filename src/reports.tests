@@ -42,6 +42,6 @@ test "the standings explain each company's cash" {
   expect final_result(duel) == "The duel is a draw.\n"
   duel.play(:line(sites("b2 c2 d2"), 25))
   for _ in 0..2 { duel.end_turn() }
-  expect standings(duel).lines()[1] == "Canal     £4,000   £250   £400  £3,850"
+  expect standings(duel).lines()[1] == "Canal     £6,000   £250   £400  £5,850"
   expect final_result(duel) == "The Road company wins by £150.\n"
 }

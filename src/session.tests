@@ -12,10 +12,10 @@ fn Session.answer_all(edit self, script: Str) -> Text {
 test "two owners share a shipment through a new wharf" {
   var sitting = coal_session()
   expect sitting.answer("build Ashby c2 at 20")
-    == "Canal builds C1, Ashby - c2, at a toll of 20.\n  It costs £200 for 1 mile.\nThat leaves £3,800.\n"
+    == "Canal builds C1, Ashby - c2, at a toll of 20.\n  It costs £200 for 1 mile.\nThat leaves £5,800.\n"
   printed = sitting.answer_all("done; build c2 B; wharf c2; toll all 25; done")
   expect printed.contains("5t coal  Ashby  Burslem     50    50  won 100  won 125  C1 [c2] R1\n")
-  expect printed.contains("Road      £4,000   £125  £1,000  £3,125\n")
+  expect printed.contains("Road      £6,000   £125   £950  £5,175\n")
   expect printed.contains("== Round 2 of 10: Road leads ==")
 }
 
@@ -23,7 +23,7 @@ test "the computer takes its turns, and says what it did" {
   var sitting = coal_session([:road])
   opening = sitting.start()
   expect opening.contains("Canal leads ==\nCanal builds C1, Ashby - Burslem, at a toll of 25.\n")
-  expect opening.ends_with("Road has £4,000. Build, set your tolls, and type done.\n")
+  expect opening.ends_with("Road has £6,000. Build, set your tolls, and type done.\n")
 
   printed = sitting.answer_all("build A B at 10; done; done")
   expect printed.contains("lost by 10  won 200")
@@ -55,9 +55,9 @@ test "a refusal or a survey explains itself, and changes nothing" {
   _ = sitting.answer_all("build A B; done")
   before = sitting.duel
   (typed, reply) = each(
-    ("survey c1 c3", "c1 c2 c3\nIt would cost £1,000 for 2 miles, 1 bridge."),
+    ("survey c1 c3", "c1 c2 c3\nIt would cost £900 for 2 miles, 1 bridge."),
     ("survey A A", "A line has to be at least a mile long."),
-    ("build a1 o9", "That costs £6,600, and you have £4,000."),
+    ("build a1 o1 o9 a9", "That costs £9,000, and you have £6,000."),
     ("build A C A", "No free course runs through those places without touching itself."),
     ("toll C1 0", "That line is your rival's."),
     ("toll all 0", "You have no lines yet."),
