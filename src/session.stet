@@ -100,9 +100,7 @@ fn Session.accounts(self, round: Int) -> Text {
 }
 
 fn Session.course_through(self, places: [Site]) -> List<Site> {
-  course = survey.course_through(@duel.network, @duel.mover(), places) else fail Snag.no_course
-  if @duel.network.obstacle_to_line(course) is some(obstacle) { fail obstacle }
-  course
+  survey.course_through(@duel.network, @duel.mover(), places) else fail Snag.no_course
 }
 
 fn Session.cash_left(self) -> Text { "That leaves {pounds(@duel.cash(@duel.mover()))}.\n" }

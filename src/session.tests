@@ -56,7 +56,7 @@ test "a refusal or a survey explains itself, and changes nothing" {
   before = sitting.duel
   (typed, reply) = each(
     ("survey c1 c3", "c1 c2 c3\nIt would cost £900 for 2 miles, 1 bridge."),
-    ("survey A A", "A line has to be at least a mile long."),
+    ("survey A A", "No free course runs through those places without touching itself."),
     ("build a1 o1 o9 a9", "That costs £9,000, and you have £6,000."),
     ("build A C A", "No free course runs through those places without touching itself."),
     ("toll C1 0", "That line is your rival's."),

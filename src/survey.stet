@@ -5,8 +5,9 @@ import ./land { Site, site_count }
 import ./network { Network }
 
 // Goes from each place to the next by the cheapest free ground that the course hasn't used yet.
-// Returns none if some place can't be reached that way.
+// Returns none if some place can't be reached that way, or is named twice.
 pub fn course_through(built: Network, builder: Company, places: [Site]) -> List<Site>? {
+  if Set.of(places).size < places.size { return none }
   var course: List<Site> = [try places.first()]
   for i in 1..places.size {
     avoided = course[..course.size - 1] + places[i + 1..]

@@ -2,7 +2,41 @@
 # Tries the built program, $PROGRAM, in an empty folder.
 set -eu
 
-"$PROGRAM" --seed 1 < /dev/null > first
-"$PROGRAM" --seed 1 < /dev/null > second
+# The same seed gives the same game.
+"$PROGRAM" --seed 1 --play neither < /dev/null > first
+"$PROGRAM" --seed 1 --play neither < /dev/null > second
 cmp first second
-grep -q Ashby first
+
+# The printed accounts add up: each round's tolls are the sum of its shipments, each company's are
+# the sum of its rounds, and its cash is its capital and tolls, less the works that were announced.
+sed 's/£//g; s/,//g' first | awk '
+  / builds / { builder = $1 }
+  /It costs/ { works[builder] += $3 }
+  / builds a wharf / { works[builder] += $NF }
+  /^[0-9]t / { for (i = 1; i < NF; i++) if ($i == "won") won += $(i + 1) }
+  /^Tolls:/ {
+    if ($3 + $5 != won) wrong = 1
+    won = 0; rounds++; tolls["Canal"] += $3; tolls["Road"] += $5
+  }
+  /^(Canal|Road) +[0-9]/ { if ($3 != tolls[$1] || $4 != works[$1] || $5 != $2 + $3 - $4) wrong = 1 }
+  END { exit wrong || rounds != 10 || tolls["Canal"] == 0 || tolls["Road"] == 0 }'
+
+# The computer beats an idle player from either side.
+yes done | head -n 10 > idle
+"$PROGRAM" --seed 2 < idle | tail -n 1 | grep -q 'Road company wins'
+"$PROGRAM" --seed 18446744073709551615 --play road < idle | tail -n 1 | grep -q 'Canal company wins'
+
+# A million places and bytes that aren't text are refused, and a course over every site is surveyed.
+{
+  printf build
+  yes ' A' | head -n 1000000 | tr -d '\n'
+  printf '\n\377\000\n'
+  printf survey
+  awk 'BEGIN {
+    for (row = 1; row <= 9; row++)
+      for (i = 0; i < 15; i++) printf " %c%d", 97 + (row % 2 ? i : 14 - i), row
+  }'
+} | "$PROGRAM" --seed 1 > out
+grep -q 'No free course' out
+grep -q "That isn't a command" out
+grep -q 'for 134 miles' out
