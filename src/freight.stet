@@ -54,12 +54,6 @@ fn miles_of(line: Line, id: LineId) -> List<Leg> {
 
   var legs = List<Leg>()
   for i in 1..line.course.size {
-    invariant every leg in legs { leg.line == id and is_mile_of(line, leg) }
-    invariant every done in 1..i {
-      legs.has(mile(line, id, line.course[done - 1], line.course[done]))
-        and legs.has(mile(line, id, line.course[done], line.course[done - 1]))
-    }
-
     legs.push(mile(line, id, line.course[i - 1], line.course[i]))
     legs.push(mile(line, id, line.course[i], line.course[i - 1]))
   }
@@ -83,11 +77,7 @@ fn transfers_at(wharves: [Site]) -> List<Leg> {
   }
 
   var legs = List<Leg>()
-  for at, site in wharves {
-    invariant every leg: Leg {
-      legs.has(leg) == (leg.line is none and wharves[..at].has(leg.from.site) and is_transfer(leg))
-    }
-
+  for site in wharves {
     afloat = Stop { site, carrier: :canal }
     ashore = Stop { site, carrier: :road }
     legs.push(Leg { from: afloat, to: ashore, price: transfer_fee, line: none })

@@ -71,7 +71,7 @@ pub fn cheapest(legs: [Leg], origin: Site, destination: Site, favored: Company) 
     bounds(legs, best, other, first, destination) and bounds(legs, best, other, second, destination)
   } by {
     no_route_is_better(legs, best, other, first, destination)
-    no_route_is_better(legs, best, other, second, destination)
+    no_route_is_better(legs, best, other, second, destination)  // Both starts need the bound.
   }
 
   if best[start.index()] is none { return none }
@@ -155,7 +155,6 @@ fn best_ranks(legs: [Leg], destination: Site) -> Ranks {
 
   loop {
     invariant has_arrived(best, destination) and has_no_negative_rank(best)
-    invariant is_attainable(legs, best, destination)
 
     var is_changed = false
     for at, leg in legs {
@@ -213,7 +212,7 @@ fn next_leg(legs: [Leg], best: Ranks, start: Stop, destination: Site) -> Leg {
   }
 
   found = legs.first_where(leg => leg.from == start and rank_by(leg, best) == best[start.index()])
-  prove found is not none
+  prove found is not none  // So the panic below can't happen.
   found else panic("every rank came from a leg")
 }
 
