@@ -56,3 +56,13 @@ test "ten trades open at the start, and one more in each round" (seed: u64) {
 
   expect duel.trades.all(trade => trade.from != trade.to)
 }
+
+test "a dead heat goes to each round's leader" {
+  var duel = coal_game()
+  duel.play(:line(sites("b2 b1 c1 d1 d2"), 10))
+  duel.end_turn()
+  duel.play(:line(sites("b2 b3 c3 d3 d2"), 10))
+  for _ in 0..3 { duel.end_turn() }
+  expect duel.accounts.map(shipments => freight.income(shipments, :canal)) == [200, 0]
+  expect duel.accounts.map(shipments => freight.income(shipments, :road)) == [0, 200]
+}
