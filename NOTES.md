@@ -13,3 +13,14 @@
 5. A company's cash changes only by its income and by what it builds, and it's never in debt.
 6. No line meets the rival's without a bridge, and no canal changes level without paying for locks.
 7. Cargo changes carriers only at a wharf.
+
+## Other rules
+- Every trade is known from the start. Ten are open in round 1, one more opens in each later round, and each is offered in full every round after that. Cargo that stays home doesn't pile up.
+- A line has no limit on its traffic, and no upkeep. It can't be sold, and counts for nothing at the end. Equal cash is a draw.
+- A mile between two sites holds one line, so a company can take a pass, or every way into a town.
+- A company's own lines join wherever they touch, with no fee.
+- Whoever comes second to a site pays for the bridge. Each company pays for its own tunnel.
+- A wharf serves both companies, whoever built it.
+- A toll is a whole number from 0 to 999, and stays until it's changed.
+- `build` takes the cheapest free ground from each named place to the next, and never passes a site twice.
+- The end of the input is the same as `quit`. Games aren't saved.
