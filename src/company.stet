@@ -5,6 +5,8 @@ pub table Company | title: Str | mile_cost: Int | level_cost: Int | level_work: 
 }
 
 pub fn Company.rival(self) -> Company {
+  claim result != self
+
   match self {
     :canal => :road
     :road => :canal

@@ -41,8 +41,15 @@ pub fn site_at(column: Int, row: Int) -> Site {
   row * columns + column
 }
 
+// Side by side in one row, or one above the other.
+pub spec fn are_neighbors(a: Site, b: Site) -> Bool {
+  ((a - b).abs() == 1 and a / columns == b / columns) or (a - b).abs() == columns
+}
+
 // Miles by the shortest way along the grid.
 pub fn distance(a: Site, b: Site) -> Int {
+  claim (result == 1) == are_neighbors(a, b)
+
   (a % columns - b % columns).abs() + (a / columns - b / columns).abs()
 }
 

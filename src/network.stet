@@ -22,6 +22,17 @@ pub fn Line.has_mile(self, a: Site, b: Site) -> Bool {
   }
 }
 
+// A course is at least a mile long, goes from neighbor to neighbor, and passes no site twice.
+pub spec fn is_unbroken(course: [Site]) -> Bool {
+  course.size >= 2 and every i in 1..course.size {
+    land.are_neighbors(course[i - 1], course[i]) and not course[..i].has(course[i])
+  }
+}
+
+pub spec fn shares_no_mile(course: [Site], line: Line) -> Bool {
+  every i in 1..course.size { not line.has_mile(course[i - 1], course[i]) }
+}
+
 pub type Obstacle =
   | too_short
   | not_neighbors(Site, Site)
@@ -54,6 +65,20 @@ pub type Network {
           @land.town_sites.has(site) or @bridges.has(site)
         }
       }
+    }
+  }
+  claim every line in @lines { is_unbroken(line.course) }
+  // A mile holds one line.
+  claim every id, line in @lines {
+    every older in @lines[..id] { shares_no_mile(line.course, older) }
+  }
+  // Every town has a wharf, and any other wharf is at a bridge.
+  claim every site in @land.town_sites { @wharves.has(site) }
+  claim every site in @wharves { @land.town_sites.has(site) or @bridges.has(site) }
+  // A bridge stands only where both companies have come.
+  claim every site in @bridges {
+    every company: Company {
+      any line in @lines { line.owner == company and line.course.has(site) }
     }
   }
 
@@ -109,7 +134,17 @@ pub fn Network.works_for(self, builder: Company, course: [Site]) -> Works {
   }
 }
 
+pub spec fn Network.has_room_for_line(self, course: [Site]) -> Bool {
+  is_unbroken(course) and every line in @lines { shares_no_mile(course, line) }
+}
+
+pub spec fn Network.has_room_for_wharf(self, site: Site) -> Bool {
+  @bridges.has(site) and not @wharves.has(site)
+}
+
 pub fn Network.obstacle_to_line(self, course: [Site]) -> Obstacle? {
+  claim (result is none) == @has_room_for_line(course)
+
   if course.size < 2 { return :too_short }
   for i in 1..course.size {
     (from, to) = (course[i - 1], course[i])
@@ -132,7 +167,9 @@ pub fn Network.obstacle_to_wharf(self, site: Site) -> Obstacle? {
 }
 
 pub fn Network.add_line(edit self, take line: Line) {
-  claim if fails { identical(self, old self) }
+  claim succeeds == (old self).has_room_for_line(line.course)
+  claim if fails { identical(self, old self) } else { @lines == old @lines + [line] }
+  claim identical(@land, old @land), @wharves == old @wharves
 
   if @obstacle_to_line(line.course) is some(obstacle) { fail obstacle }
   @bridges.append(line.course.filter(site => @needs_bridge(line.owner, site)))
@@ -140,7 +177,8 @@ pub fn Network.add_line(edit self, take line: Line) {
 }
 
 pub fn Network.add_wharf(edit self, site: Site) {
-  claim if fails { identical(self, old self) }
+  claim succeeds == (old self).has_room_for_wharf(site)
+  claim if fails { identical(self, old self) } else { @wharves == old @wharves + [site] }
 
   if @obstacle_to_wharf(site) is some(obstacle) { fail obstacle }
   @wharves.push(site)
