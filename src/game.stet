@@ -26,6 +26,8 @@ pub type Game {
   outlays: List<Outlay> = [],
 }
   claim every company: Company { @exact_cash(company) >= 0 }
+  // No mile, lock, bridge or wharf stands that wasn't paid for.
+  claim @outlays.sum(outlay => outlay.cost) >= @network.price_above_ground()
 
 pub fn Game.new(take land: Land, take trades: List<Trade>) -> Game {
   Game { network: Network(land), trades }
@@ -101,8 +103,18 @@ pub fn Game.richer(self) -> Company? {
   Company.all.first_where(company => @cash(company) > @cash(company.rival()))
 }
 
+spec fn price_of(built: Network, builder: Company, move: Move) -> Int {
+  match move {
+    :line(course, _) => built.price_of_line(builder, course)
+    :wharf(_) => network.wharf_cost
+    :toll(_, _) => 0
+  }
+}
+
 // What the move would cost the company whose turn it is.
 pub fn Game.cost_of(self, move: Move) -> Int {
+  claim result == price_of(@network, @mover(), move)
+
   match move {
     :line(course, _) => @network.works_for(@mover(), course).cost(@mover())
     :wharf(_) => network.wharf_cost
@@ -115,7 +127,8 @@ pub fn Game.play(edit self, move: Move) {
   require not @is_over()
   claim if fails { identical(self, old self) }
   claim if succeeds {
-    @exact_cash(@mover()) == (old self).exact_cash(@mover()) - (old self).cost_of(move)
+    @exact_cash(@mover())
+      == (old self).exact_cash(@mover()) - price_of(old @network, @mover(), move)
   }
 
   claim @mover() == (old self).mover(), @accounts == old @accounts

@@ -77,9 +77,7 @@ pub type Network {
   claim every site in @wharves { @land.town_sites.has(site) or @bridges.has(site) }
   // A bridge stands only where both companies have come.
   claim every site in @bridges {
-    every company: Company {
-      any line in @lines { line.owner == company and line.course.has(site) }
-    }
+    has_come(@lines, :canal, site) and has_come(@lines, :road, site)
   }
 
 // Every town starts with a wharf.
@@ -118,12 +116,61 @@ fn Network.needs_tunnel(self, builder: Company, site: Site) -> Bool {
   @land.crags.has(site) and not @reaches(builder, site)
 }
 
+spec fn has_come(lines: [Line], company: Company, site: Site) -> Bool {
+  any line in lines { line.owner == company and line.course.has(site) }
+}
+
+// The levels that a course rises and falls, added together.
+spec fn levels_changed(ground: Land, course: [Site]) -> Int {
+  range_list(1, course.size).sum(i => {
+    (a, b) = (ground.heights[course[i - 1]], ground.heights[course[i]])
+    max(a, b) - min(a, b)
+  })
+}
+
+spec fn is_new_crossing(built: Network, builder: Company, site: Site) -> Bool {
+  has_come(built.lines, builder.rival(), site)
+    and not has_come(built.lines, builder, site)
+    and not built.land.town_sites.has(site)
+}
+
+spec fn is_new_crag(built: Network, builder: Company, site: Site) -> Bool {
+  built.land.crags.has(site) and not has_come(built.lines, builder, site)
+}
+
+// The price of a course's miles, and of its locks or cuttings.
+spec fn groundwork(ground: Land, builder: Company, course: [Site]) -> Int {
+  (course.size - 1) * builder.mile_cost + levels_changed(ground, course) * builder.level_cost
+}
+
+// The published price of a line. It's stated apart from `works_for` and `cost`, to check them.
+pub spec fn Network.price_of_line(self, builder: Company, course: [Site]) -> Int {
+  groundwork(@land, builder, course)
+    + course.count(site => is_new_crag(self, builder, site)) * tunnel_cost
+    + course.count(site => is_new_crossing(self, builder, site)) * bridge_cost
+}
+
+// The price of the miles, locks, cuttings, bridges and added wharves that stand, whoever built
+// them.
+pub spec fn Network.price_above_ground(self) -> Int {
+  @lines.sum(line => groundwork(@land, line.owner, line.course))
+    + @bridges.size * bridge_cost
+    + (@wharves.size - @land.town_sites.size) * wharf_cost
+}
+
 pub fn Network.works_for(self, builder: Company, course: [Site]) -> Works {
   require not course.is_empty()
+  claim result.cost(builder) == @price_of_line(builder, course)
 
   var levels = 0
   for i in 1..course.size {
+    invariant levels == levels_changed(@land, course[..i])
+
     levels += (@land.heights[course[i]] - @land.heights[course[i - 1]]).abs()
+  }
+
+  prove every site in course {
+    @needs_bridge(builder, site) == is_new_crossing(self, builder, site)
   }
 
   Works {
@@ -170,8 +217,19 @@ pub fn Network.add_line(edit self, take line: Line) {
   claim succeeds == (old self).has_room_for_line(line.course)
   claim if fails { identical(self, old self) } else { @lines == old @lines + [line] }
   claim identical(@land, old @land), @wharves == old @wharves
+  claim if succeeds {
+    @price_above_ground()
+      <= (old self).price_above_ground() + (old self).price_of_line(line.owner, line.course)
+  }
 
   if @obstacle_to_line(line.course) is some(obstacle) { fail obstacle }
+  prove every site in line.course {
+    @needs_bridge(line.owner, site) == is_new_crossing(self, line.owner, site)
+  }
+
+  prove line.course.filter(site => @needs_bridge(line.owner, site)).size
+    == line.course.count(site => is_new_crossing(self, line.owner, site))
+  prove line.course.count(site => is_new_crag(self, line.owner, site)) >= 0
   @bridges.append(line.course.filter(site => @needs_bridge(line.owner, site)))
   @lines.push(line)
 }

@@ -27,6 +27,16 @@ test "crossing the rival takes a bridge, but not in a town" {
   expect built.works_for(:canal, sites("d1 d2 d3")).bridges == 0
 }
 
+test "a line pays for every bridge, every tunnel and every level, up to the highest" {
+  var rugged = Land { ..plain(), crags: sites("b6 d6") }
+  rugged.heights[at("f6")] = 3
+  var built = Network(rugged)
+  built.add_line(line(:road, "a5 a6 a7 b7 c7 c6 c5 d5 e5 e6"))
+  works = built.works_for(:canal, sites("a6 b6 c6 d6 e6 f6 g6"))
+  expect works == Works { miles: 6, levels: 6, tunnels: 2, bridges: 3 }
+  expect works.cost(:canal) == 1200 + 3000 + 3000 + 1200
+}
+
 test "a crossing that's built in two halves pays for one bridge" {
   var built = network_of([line(:road, "b2 c2 d2")])
   expect built.works_for(:canal, sites("c1 c2")).bridges == 1
