@@ -103,20 +103,17 @@ pub spec fn obeys_rules(
 ) -> Bool {
   origin = network.land.site_of(shipment.trade.from)
   destination = network.land.site_of(shipment.trade.to)
-  if shipment.outcome is :carried(route) {
-    routes.joins(legs, route, origin, destination)
+  match shipment.outcome {
+    :carried(route) => routes.joins(legs, route, origin, destination)
       and routes.rank(route).0 <= shipment.trade.worth
       and every other: [Leg] {
         if routes.joins(legs, other, origin, destination) {
           routes.is_preferred(legs, favored, route, other)
         }
       }
-  } else {
-    every other: [Leg] {
-      if routes.joins(legs, other, origin, destination) {
-        routes.rank(other).0 > shipment.trade.worth
-      }
-    }
+    :too_dear(price) =>
+      price > shipment.trade.worth and routes.is_lowest_fare(legs, origin, destination, price)
+    :no_route => every other: [Leg] { not routes.joins(legs, other, origin, destination) }
   }
 }
 

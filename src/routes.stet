@@ -54,6 +54,16 @@ pub spec fn joins(legs: [Leg], route: [Leg], origin: Site, destination: Site) ->
     or is_route(legs, route, Stop { site: origin, carrier: :road }, destination)
 }
 
+// Some route has this fare, and none has a lower one.
+pub spec fn is_lowest_fare(legs: [Leg], origin: Site, destination: Site, fare: Int) -> Bool {
+  (any route: [Leg] {
+    joins(legs, route, origin, destination) and rank(route).0 == fare
+  })
+    and every route: [Leg] {
+      if joins(legs, route, origin, destination) { rank(route).0 >= fare }
+    }
+}
+
 // Returns the route that's preferred to every other, or none if there's no route at all.
 pub fn cheapest(legs: [Leg], origin: Site, destination: Site, favored: Company) -> List<Leg>? {
   claim if result is some(route) { joins(legs, route, origin, destination) }
