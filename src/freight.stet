@@ -31,15 +31,37 @@ spec fn is_mile_of(line: Line, leg: Leg) -> Bool {
     and line.has_mile(leg.from.site, leg.to.site)
 }
 
+// When a leg was built: its line, and then how far along that line it is. Transfers come last.
+spec fn date_of(network: Network, leg: Leg) -> (Int, Int) {
+  id = leg.line else return (network.lines.size, 0)
+  line = network.lines.get(id) else return (id, 0)
+  (id, miles_before(line, leg))
+}
+
+spec fn miles_before(line: Line, leg: Leg) -> Int {
+  min(line.course.find(leg.from.site) else 0, line.course.find(leg.to.site) else 0)
+}
+
+spec fn is_oldest_first(network: Network, legs: [Leg]) -> Bool {
+  every later in 0..legs.size {
+    every earlier in 0..later {
+      date_of(network, legs[earlier]) <= date_of(network, legs[later])
+    }
+  }
+}
+
 // Miles come in the order that they were built, and then transfers. The tie rule depends on that.
 pub fn open_legs(network: Network) -> List<Leg> {
   claim every leg: Leg { result.has(leg) == is_open(network, leg) }
+  claim is_oldest_first(network, result)
 
   var legs = List<Leg>()
   for id, line in network.lines {
     invariant every leg: Leg {
       legs.has(leg) == (leg.line is some(own) and own < id and is_open(network, leg))
     }
+
+    invariant is_oldest_first(network, legs)
 
     legs.append(miles_of(line, id))
   }
@@ -48,12 +70,20 @@ pub fn open_legs(network: Network) -> List<Leg> {
 }
 
 fn miles_of(line: Line, id: LineId) -> List<Leg> {
+  proved require network.is_unbroken(line.course)
   claim every leg: Leg {
     result.has(leg) == (leg.line == id and is_mile_of(line, leg))
   }
 
+  claim every at, leg in result { miles_before(line, leg) == at / 2 }
+
   var legs = List<Leg>()
   for i in 1..line.course.size {
+    invariant legs.size == 2 * (i - 1)
+    invariant every at, leg in legs { miles_before(line, leg) == at / 2 }
+
+    prove line.course.find(line.course[i]) == i
+    prove line.course.find(line.course[i - 1]) == i - 1
     legs.push(mile(line, id, line.course[i - 1], line.course[i]))
     legs.push(mile(line, id, line.course[i], line.course[i - 1]))
   }
@@ -94,6 +124,53 @@ pub fn fare(route: [Leg]) -> Int {
   route.sum(leg => leg.price)
 }
 
+// Step 4 of the tie rule: where the two routes first part, if they do, `route` takes the older leg.
+spec fn takes_older_leg(network: Network, route: [Leg], other: [Leg]) -> Bool {
+  if route.size == 0 or other.size == 0 { return true }
+  if route[0] == other[0] { return takes_older_leg(network, route[1..], other[1..]) }
+  date_of(network, route[0]) < date_of(network, other[0])
+}
+
+// Of two routes that steps 1 to 3 can't tell apart, `route` is the one that step 4 chooses.
+spec fn wins_last_tie(network: Network, route: [Leg], other: [Leg]) -> Bool {
+  routes.rank(route) != routes.rank(other)
+    or route.first()?.from != other.first()?.from
+    or takes_older_leg(network, route, other)
+}
+
+spec fn lists_open_legs(network: Network, legs: [Leg]) -> Bool {
+  is_oldest_first(network, legs) and every leg: Leg { legs.has(leg) == is_open(network, leg) }
+}
+
+proof fn earlier_fork_is_older(
+  network: Network,
+  legs: [Leg],
+  route: [Leg],
+  other: [Leg],
+  start: Stop,
+  destination: Site,
+) {
+  require lists_open_legs(network, legs)
+  require routes.is_route(legs, route, start, destination),
+    routes.is_route(legs, other, start, destination)
+  require routes.forks_earlier(legs, route, other)
+  claim takes_older_leg(network, route, other)
+
+  if route.size > 0 and other.size > 0 {
+    if route[0] == other[0] {
+      earlier_fork_is_older(network, legs, route[1..], other[1..], route[0].to, destination)
+    } else {
+      prove date_of(network, route[0]) <= date_of(network, other[0])
+      no_two_ways_are_as_old(network, route[0], other[0])
+    }
+  }
+}
+
+proof fn no_two_ways_are_as_old(network: Network, a: Leg, b: Leg) {
+  require is_open(network, a), is_open(network, b), a.from == b.from, a != b
+  claim date_of(network, a) != date_of(network, b)
+}
+
 // What the rules say becomes of the cargo.
 pub spec fn obeys_rules(
   network: Network,
@@ -108,7 +185,7 @@ pub spec fn obeys_rules(
       and routes.rank(route).0 <= shipment.trade.worth
       and every other: [Leg] {
         if routes.joins(legs, other, origin, destination) {
-          routes.is_preferred(legs, favored, route, other)
+          routes.is_preferred(legs, favored, route, other) and wins_last_tie(network, route, other)
         }
       }
     :too_dear(price) =>
@@ -127,6 +204,7 @@ pub fn ship_all(network: Network, trades: [Trade], favored: Company) -> List<Shi
 }
 
 fn ship(network: Network, legs: [Leg], trade: Trade, favored: Company) -> Shipment {
+  proved require lists_open_legs(network, legs)
   claim result.trade == trade, obeys_rules(network, legs, favored, result)
 
   route = routes.cheapest(
@@ -135,6 +213,20 @@ fn ship(network: Network, legs: [Leg], trade: Trade, favored: Company) -> Shipme
     network.land.site_of(trade.to),
     favored,
   ) else return Shipment { trade, outcome: :no_route }
+  spec origin = network.land.site_of(trade.from)
+  spec destination = network.land.site_of(trade.to)
+  prove every other: [Leg] {
+    if routes.joins(legs, other, origin, destination)
+        and route.size > 0
+        and other.size > 0
+        and routes.rank(route) == routes.rank(other)
+        and route[0].from == other[0].from {
+      takes_older_leg(network, route, other)
+    }
+  } by {
+    earlier_fork_is_older(network, legs, route, other, route[0].from, destination)
+  }
+
   price = fare(route)
   Shipment { trade, outcome: if price <= trade.worth { :carried(route) } else { :too_dear(price) } }
 }
