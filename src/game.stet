@@ -28,6 +28,24 @@ pub type Game {
   claim every company: Company { @exact_cash(company) >= 0 }
   // No mile, lock, bridge or wharf stands that wasn't paid for.
   claim @outlays.sum(outlay => outlay.cost) >= @network.price_above_ground()
+  claim @accounts.size <= rounds
+  claim every index, shipments in @accounts { covers_open_trades(shipments, @trades, index + 1) }
+  // The accounts of a finished round never change, and nor do the trades.
+  claim every method {
+    (old @accounts).is_prefix_of(@accounts) and @trades == old @trades
+  }
+
+// There's one shipment, in full, for each trade that's open: ten in round 1, and one more in each
+// later round.
+spec fn covers_open_trades(shipments: [Shipment], trades: [Trade], round: Int) -> Bool {
+  shipments.size == min(9 + round, trades.size)
+    and every position, shipment in shipments { shipment.trade == trades[position] }
+}
+
+// The canal leads the odd rounds, and the road the even ones.
+spec fn leader_of(round: Int) -> Company {
+  if round % 2 == 0 { :road } else { :canal }
+}
 
 pub fn Game.new(take land: Land, take trades: List<Trade>) -> Game {
   Game { network: Network(land), trades }
@@ -75,6 +93,8 @@ pub fn Game.leader(self) -> Company {
 }
 
 pub fn Game.mover(self) -> Company {
+  claim (result == leader_of(@accounts.size + 1)) == @is_leaders_turn
+
   if @is_leaders_turn { @leader() } else { @leader().rival() }
 }
 
@@ -100,6 +120,10 @@ pub fn Game.cash(self, company: Company) -> Int {
 
 // Returns none if the two are level.
 pub fn Game.richer(self) -> Company? {
+  claim every company: Company {
+    (result == company) == (@exact_cash(company) > @exact_cash(company.rival()))
+  }
+
   Company.all.first_where(company => @cash(company) > @cash(company.rival()))
 }
 
@@ -163,6 +187,16 @@ pub fn Game.play(edit self, move: Move) {
 
 // What this round's cargo would do at the tolls that are posted now.
 pub fn Game.forecast(self) -> List<Shipment> {
+  claim covers_open_trades(result, @trades, @accounts.size + 1)
+  claim every shipment in result {
+    freight.obeys_rules(
+      @network,
+      freight.open_legs(@network),
+      leader_of(@accounts.size + 1),
+      shipment,
+    )
+  }
+
   freight.ship_all(@network, @trades_in(@round()), @leader())
 }
 
@@ -172,6 +206,19 @@ pub fn Game.end_turn(edit self) {
   claim identical(@network, old @network), @outlays == old @outlays
   claim @accounts
     == if old @is_leaders_turn { old @accounts } else { old @accounts + [(old self).forecast()] }
+  claim @is_leaders_turn != old @is_leaders_turn
+
+  // What's recorded is what the freight rules say, at the tolls now posted and under this leader.
+  claim if not old @is_leaders_turn {
+    every shipment in @accounts[@accounts.size - 1] {
+      freight.obeys_rules(
+        @network,
+        freight.open_legs(@network),
+        leader_of(@accounts.size),
+        shipment,
+      )
+    }
+  }
 
   if not @is_leaders_turn { @accounts.push(@forecast()) }
   @is_leaders_turn = not @is_leaders_turn

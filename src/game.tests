@@ -57,6 +57,17 @@ test "ten trades open at the start, and one more in each round" (seed: u64) {
   expect duel.trades.all(trade => trade.from != trade.to)
 }
 
+test "a trade first moves in the round that it opens, and then in every round" {
+  coal = Trade { from: :ashby, to: :burslem, tons: 1, worth: 50 }
+  var duel = Game(plain(), List.filled_by(20, position => Trade { ..coal, tons: u8(position + 1) }))
+  duel.play(:line(sites("b2 c2 d2"), 1))
+  while not duel.is_over() { duel.end_turn() }
+
+  // Round 1 ships 1 + 2 + ... + 10 tons, for two miles. The twentieth trade never opens.
+  expect duel.accounts.map(shipments => freight.income(shipments, :canal))
+    == [110, 132, 156, 182, 210, 240, 272, 306, 342, 380]
+}
+
 test "a dead heat goes to each round's leader" {
   var duel = coal_game()
   duel.play(:line(sites("b2 b1 c1 d1 d2"), 10))
