@@ -34,6 +34,14 @@ pub type Game {
   claim every method {
     (old @accounts).is_prefix_of(@accounts) and @trades == old @trades
   }
+  // A company builds one line a turn, whatever else it does in between.
+  claim every method except [end_turn] {
+    @network.lines.size + @lines_left() == (old @network).lines.size + (old self).lines_left()
+  }
+
+spec fn Game.lines_left(self) -> Int {
+  if @has_built_line { 0 } else { 1 }
+}
 
 // There's one shipment, in full, for each trade that's open: ten in round 1, and one more in each
 // later round.
@@ -146,10 +154,38 @@ pub fn Game.cost_of(self, move: Move) -> Int {
   }
 }
 
+spec fn Game.allows(self, move: Move) -> Bool {
+  is_in_order = match move {
+    :line(course, _) => not @has_built_line and @network.has_room_for_line(course)
+    :wharf(site) => @network.has_room_for_wharf(site)
+    :toll(id, _) => @network.lines.get(id) is some(line) and line.owner == @mover()
+  }
+
+  is_in_order and price_of(@network, @mover(), move) <= @exact_cash(@mover())
+}
+
+// The move has been made, and no other line, toll or wharf has changed.
+spec fn is_made(move: Move, owner: Company, before: Network, after: Network) -> Bool {
+  match move {
+    :line(course, toll) => after.lines == before.lines + [Line { owner, course, toll }]
+      and after.wharves == before.wharves
+    :wharf(site) => after.lines == before.lines and after.wharves == before.wharves + [site]
+    :toll(id, toll) => before.lines.get(id) is some(line)
+      and after.lines == before.lines.with_item_at(id, Line { ..line, toll })
+      and after.wharves == before.wharves
+  }
+}
+
 // Makes a move for the company whose turn it is. People and the computer both play through this.
 pub fn Game.play(edit self, move: Move) {
   require not @is_over()
-  claim if fails { identical(self, old self) }
+  claim succeeds == (old self).allows(move)
+  claim if fails {
+    identical(self, old self)
+  } else {
+    is_made(move, @mover(), old @network, @network)
+  }
+
   claim if succeeds {
     @exact_cash(@mover())
       == (old self).exact_cash(@mover()) - price_of(old @network, @mover(), move)
@@ -206,7 +242,7 @@ pub fn Game.end_turn(edit self) {
   claim identical(@network, old @network), @outlays == old @outlays
   claim @accounts
     == if old @is_leaders_turn { old @accounts } else { old @accounts + [(old self).forecast()] }
-  claim @is_leaders_turn != old @is_leaders_turn
+  claim @is_leaders_turn != old @is_leaders_turn, not @has_built_line
 
   // What's recorded is what the freight rules say, at the tolls now posted and under this leader.
   claim if not old @is_leaders_turn {

@@ -37,6 +37,15 @@ test "a company builds one line a turn, and sets only its own tolls" {
   expect duel.play(:toll(each(0, 1), 0)) fails Refusal.not_your_line
 }
 
+test "a toll or a wharf in between doesn't allow a second line" {
+  var duel = coal_game()
+  duel.play(:line(sites("b2 c2 d2"), 10))
+  duel.end_turn()
+  duel.play(:line(sites("c1 c2 c3"), 10))
+  duel.play(each(Move.toll(1, 5), Move.wharf(at("c2"))))
+  expect duel.play(:line(sites("c3 c4"), 10)) fails Refusal.already_built
+}
+
 test "a company may spend its last pound, and no more" {
   var duel = coal_game()
   thirty_miles =
