@@ -18,6 +18,8 @@ pub type Session {
   printed_accounts: List<Text> = [],
   has_quit: Bool = false,
 }
+  // Undo never goes back into an earlier turn.
+  claim @turn_start.accounts == @duel.accounts, @turn_start.is_leaders_turn == @duel.is_leaders_turn
 
 table Snag    | message: Str {
   no_course   | "No free course runs through those places without touching itself."
@@ -53,6 +55,10 @@ pub fn Session.answer(edit self, typed: Str) -> Text {
 }
 
 fn Session.obey(edit self, command: Command) -> Text {
+  // Undo restores the game as it was when the turn began, and only `done` moves that point.
+  claim if command is :undo { identical(@duel, old @turn_start) }
+  claim identical(@turn_start, if command is :done { @duel } else { old @turn_start })
+
   match command {
     :show(page) => @show(page)
     :accounts(round) => @accounts(round else @duel.accounts.size)
@@ -125,6 +131,7 @@ fn Session.play(edit self, move: Move) -> Text {
 fn Session.end_turn(edit self) -> Text {
   round = @duel.round()
   @duel.end_turn()
+  @turn_start = @duel
   shipments = @duel.accounts.get(round - 1) else return ""
   page = "Accounts for round {round}\n" + reports.accounts(@duel.network, shipments)
   @printed_accounts.push(page)
@@ -136,10 +143,7 @@ fn Session.begin_turn(edit self) -> Text {
   var news = ""
   while not @duel.is_over() {
     news += @turn_heading()
-    if @people.has(@duel.mover()) {
-      @turn_start = @duel
-      return news + @briefing()
-    }
+    if @people.has(@duel.mover()) { return news + @briefing() }
 
     news += @computer_turn() + @end_turn()
   }

@@ -50,6 +50,22 @@ test "undo goes back to the start of the turn, and no further" {
   expect sitting.duel == before
 }
 
+test "undo stays within the turn, in every turn, whoever plays" {
+  var sitting = coal_session(each(copy Company.all[..], [:canal], [:road]))
+  _ = sitting.start()
+  var north = fixtures.at("a7")
+  while not sitting.is_finished() {
+    before = sitting.duel
+    build = "build {site_name(north)} {site_name(north + land.columns)}"
+    expect sitting.answer(build).contains(" builds ")
+    _ = sitting.answer("undo")
+    expect sitting.duel == before
+    expect sitting.answer(build).contains(" builds ")
+    _ = sitting.answer("done")
+    north += 1
+  }
+}
+
 test "a refusal or a survey explains itself, and changes nothing" {
   var sitting = coal_session()
   _ = sitting.answer_all("build A B; done")
