@@ -1,4 +1,6 @@
+import random
 import ./fixtures { at, line, network_of, plain, sites }
+import ./model { Journey }
 
 test "the accounts show each shipment won, shared, lost or left at home" {
   built = network_of([
@@ -24,6 +26,55 @@ test "the accounts show each shipment won, shared, lost or left at home" {
     "9t salt  Hythe     Ashby       200     -  -       -           home: no route",
     "Tolls: Canal £44, Road £40. Porters' fees: £10.",
   ]
+}
+
+// What the accounts should tell a company, given every journey and the one that the cargo took.
+fn expected_verdict(possible: [Journey], taken: Journey, tons: Int, company: Company) -> Text {
+  if taken.stops.any(stop => stop.carrier == company) {
+    return "won {tons * taken.tolls[Int(company)]}"
+  }
+
+  own = possible.filter(way => way.stops.all(stop => stop.carrier == company))
+  lowest = own.map(way => way.price()).min() else return "lost"
+  if lowest == taken.price() { "lost a tie" } else { "lost by {lowest - taken.price()}" }
+}
+
+// Columns are at least two spaces apart.
+fn cells(row: Str) -> List<Text> {
+  row.split_text("  ").filter(cell => not cell.is_blank()).map(cell => "{cell.trim()}")
+}
+
+test "each printed fare, verdict and total matches a model that tries every journey" (
+  seed: u64,
+  favored: Company,
+) {
+  var rng = random.new(seed)
+  built = model.tangle(edit rng)
+  offered = model.local_trades().filter(trade => trade.from != trade.to)
+  page = accounts(built, freight.ship_all(built, offered, favored))
+  var canal = 0, road = 0, porters = 0
+  for position, trade in offered {
+    printed = cells(page.lines()[position + 1])[4..]
+    possible = model.every_journey(built, trade)
+    match model.chosen(possible, favored) {
+      none => expect printed == ["-", "-", "-", "home: no route"]
+      some(best) if best.price() > trade.worth =>
+        expect printed == ["{best.price()}", "lost", "lost", "home: too dear"]
+      some(best) => {
+        expect printed[..3] == [
+          "{best.price()}",
+          expected_verdict(possible, best, trade.tons, :canal),
+          expected_verdict(possible, best, trade.tons, :road),
+        ]
+        canal += trade.tons * best.tolls[0]
+        road += trade.tons * best.tolls[1]
+        porters += trade.tons * best.transfers * 5
+      }
+    }
+  }
+
+  expect page.lines()[offered.size + 1..]
+    == ["Tolls: Canal £{canal}, Road £{road}. Porters' fees: £{porters}."]
 }
 
 test "an estimate names each kind of work" {

@@ -7,16 +7,20 @@ set -eu
 "$PROGRAM" --seed 1 --play neither < /dev/null > second
 cmp first second
 
-# The printed accounts add up: each round's tolls are the sum of its shipments, each company's are
-# the sum of its rounds, and its cash is its capital and tolls, less the works that were announced.
+# The printed accounts add up: a company's tolls in a round are the sum of its own column, its total
+# is the sum of its rounds, and its cash is its capital and tolls, less the works that were announced.
 sed 's/£//g; s/,//g' first | awk '
   / builds / { builder = $1 }
   /It costs/ { works[builder] += $3 }
   / builds a wharf / { works[builder] += $NF }
-  /^[0-9]t / { for (i = 1; i < NF; i++) if ($i == "won") won += $(i + 1) }
+  /^[0-9]t / {
+    split($0, cell, /  +/)
+    if (sub(/^won /, "", cell[6])) won["Canal"] += cell[6]
+    if (sub(/^won /, "", cell[7])) won["Road"] += cell[7]
+  }
   /^Tolls:/ {
-    if ($3 + $5 != won) wrong = 1
-    won = 0; rounds++; tolls["Canal"] += $3; tolls["Road"] += $5
+    if ($3 + 0 != won["Canal"] || $5 + 0 != won["Road"]) wrong = 1
+    won["Canal"] = won["Road"] = 0; rounds++; tolls["Canal"] += $3; tolls["Road"] += $5
   }
   /^(Canal|Road) +[0-9]/ { if ($3 != tolls[$1] || $4 != works[$1] || $5 != $2 + $3 - $4) wrong = 1 }
   END { exit wrong || rounds != 10 || tolls["Canal"] == 0 || tolls["Road"] == 0 }'
