@@ -1,5 +1,7 @@
+import random
 import ./fixtures { at, plain, sites }
 import ./freight { Trade }
+import ./positions
 
 test "it builds the one link that cargo can't do without, and charges all it can" {
   var duel = Game(plain(), [Trade { from: :ashby, to: :dudley, tons: 9, worth: 109 }])
@@ -19,6 +21,13 @@ test "it opens a wharf that brings it traffic" {
   expect plan_turn(duel) == [:wharf(at("c2")), :toll(1, 44)]
 }
 
+test "it builds a line and the wharf at its end in one turn" {
+  var duel = Game(plain(), [Trade { from: :ashby, to: :dudley, tons: 9, worth: 110 }])
+  duel.play(:line(sites("b2 b1 c1 d1 e1 f1 g1 h1"), 0))
+  duel.end_turn()
+  expect plan_turn(duel) == [:line(sites("h2 h1"), 105), :wharf(at("h1"))]
+}
+
 test "it builds nothing that can't pay for itself in the rounds that are left" {
   var duel = Game(plain(), [Trade { from: :ashby, to: :burslem, tons: 5, worth: 50 }])
   expect plan_turn(duel) == [:line(sites("b2 c2 d2"), 25)]
@@ -31,4 +40,21 @@ test "it serves today's cargo before a richer trade that opens later" {
   later = Trade { from: :goole, to: :hythe, tons: 9, worth: 50 }
   worthless = List.filled(12, Trade { ..today, worth: 0 })
   expect plan_turn(Game(plain(), [today] + worthless + [later])) == [:line(sites("b2 c2 d2"), 25)]
+}
+
+test "its plan is allowed in any position, and its last word can't be bettered by one toll" (
+  seed: u64,
+) {
+  var rng = random.new(seed)
+  var duel = positions.draw(edit rng)
+  for move in plan_turn(duel) { expect duel.play(move) succeeds }
+  if duel.is_leaders_turn { return }
+
+  income = freight.income(duel.forecast(), duel.mover())
+  for id in duel.network.lines_of(duel.mover()) {
+    toll = duel.network.lines[id].toll
+    for other in [0, toll / 2, toll - 1, toll + 1, 2 * toll].filter_map(near => Toll.of(near)) {
+      expect freight.income(with_toll(duel, id, other).forecast(), duel.mover()) <= income
+    }
+  }
 }

@@ -1,5 +1,7 @@
+import random
 import ./fixtures { plain }
 import ./freight { Trade }
+import ./positions
 
 fn coal_session(people: [Company] = Company.all) -> Session {
   Session(Game(plain(), [Trade { from: :ashby, to: :burslem, tons: 5, worth: 50 }]), people)
@@ -30,6 +32,15 @@ test "the computer takes its turns, and says what it did" {
 
   // Matching the fare is enough, since the canal is the shorter.
   expect printed.contains("Canal sets the toll on C1 to 20 (it was 25).\n")
+}
+
+test "the computer answers any position that people built, and hands the turn back" (seed: u64) {
+  var rng = random.new(seed)
+  duel = positions.draw(edit rng)
+  person = duel.mover().rival()
+  var sitting = Session(duel, [person])
+  expect sitting.start().ends_with("\n")
+  expect sitting.is_finished() or sitting.duel.mover() == person
 }
 
 test "old accounts don't change with the tolls" {
