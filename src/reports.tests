@@ -39,17 +39,41 @@ fn expected_verdict(possible: [Journey], taken: Journey, tons: Int, company: Com
   if lowest == taken.price() { "lost a tie" } else { "lost by {lowest - taken.price()}" }
 }
 
+fn expected_itinerary(built: Network, taken: Journey) -> Text {
+  var names = List<Text>()
+  for step, (id, _) in taken.ages {
+    site = taken.stops[step].site
+    wharf: Text = if built.land.town_at(site) is some(town) {
+      town.initial()
+    } else {
+      land.site_name(site)
+    }
+
+    name = if id < built.lines.size { built.line_name(id) } else { "[{wharf}]" }
+    if names.last() != name { names.push(name) }
+  }
+
+  names.join(" ")
+}
+
 // Columns are at least two spaces apart.
 fn cells(row: Str) -> List<Text> {
   row.split_text("  ").filter(cell => not cell.is_blank()).map(cell => "{cell.trim()}")
 }
 
-test "each printed fare, verdict and total matches a model that tries every journey" (
+test "each printed fare, verdict, route and total matches a model that tries every journey" (
   seed: u64,
   favored: Company,
+  has_odd_tolls: Bool,
 ) {
   var rng = random.new(seed)
-  built = model.tangle(edit rng)
+  var built = model.tangle(edit rng)
+
+  // A tangle's tolls are multiples of five, which would leave out the narrow losses.
+  if has_odd_tolls {
+    for id in 0..built.lines.size { built.set_toll(id, rng.below(12)) }
+  }
+
   offered = model.local_trades().filter(trade => trade.from != trade.to)
   page = accounts(built, freight.ship_all(built, offered, favored))
   var canal = 0, road = 0, porters = 0
@@ -61,10 +85,11 @@ test "each printed fare, verdict and total matches a model that tries every jour
       some(best) if best.price() > trade.worth =>
         expect printed == ["{best.price()}", "lost", "lost", "home: too dear"]
       some(best) => {
-        expect printed[..3] == [
+        expect printed == [
           "{best.price()}",
           expected_verdict(possible, best, trade.tons, :canal),
           expected_verdict(possible, best, trade.tons, :road),
+          expected_itinerary(built, best),
         ]
         canal += trade.tons * best.tolls[0]
         road += trade.tons * best.tolls[1]
@@ -86,6 +111,14 @@ test "an estimate names each kind of work" {
   expect estimate(built, :canal, sites("c1 c2 c3"))
     == "£3,300 for 2 miles, 2 locks, 1 tunnel, 1 bridge"
   expect lines(built).lines()[1] == "R1        3     7  a2 - Ashby - Burslem"
+}
+
+test "the cargo list says when each trade opens" {
+  var duel =
+    Game(plain(), List.filled(13, Trade { from: :ashby, to: :burslem, tons: 5, worth: 50 }))
+  for _ in 0..2 { duel.end_turn() }
+  expect trades(duel).lines()[10..].map(row => cells(row)[4])
+    == ["every round", "every round", "from round 3", "from round 4"]
 }
 
 test "the standings explain each company's cash" {

@@ -43,6 +43,33 @@ test "the computer answers any position that people built, and hands the turn ba
   expect sitting.is_finished() or sitting.duel.mover() == person
 }
 
+test "the forecast is what the accounts then show, in every round" {
+  var sitting = Session(game.generate(1), Company.all)
+  _ = sitting.answer_all("build Goole Elland Hythe at 4; done; build Burslem Cromford at 4")
+  for round in 1..=game.rounds {
+    forecast = sitting.answer("forecast")
+    _ = sitting.answer("done")
+    expect sitting.printed_accounts[round - 1].lines()[1..] == forecast.lines()[1..]
+    if round < game.rounds { _ = sitting.answer("done") }
+  }
+}
+
+test "toll all sets each of the mover's tolls, and cash shows what it has just spent" {
+  var sitting = coal_session()
+  _ = sitting.answer_all("build a1 b1; done; build a9 b9; done; done; build c1 d1; toll all 999")
+  expect sitting.duel.network.lines.map(line => line.toll) == [999, 10, 999]
+  expect sitting.answer("cash").lines()[1] == "Canal     £6,000     £0   £400  £5,600"
+}
+
+test "a course is surveyed and priced for the company whose turn it is" {
+  var hilly = plain()
+  for site in fixtures.sites("c1 c2") { hilly.heights[site] = 1 }
+  var sitting = Session(Game(hilly, []), Company.all)
+  expect sitting.answer("survey A B") == "b2 b3 c3 d3 d2\nIt would cost £800 for 4 miles.\n"
+  expect sitting.answer_all("done; survey A B")
+    .ends_with("b2 c2 d2\nIt would cost £700 for 2 miles, 2 cuttings.\n")
+}
+
 test "old accounts don't change with the tolls" {
   var sitting = coal_session()
   _ = sitting.answer_all("build A B; done; build A B; done")
