@@ -1,0 +1,24 @@
+test "the rules publish the prices that are charged" {
+  expect rules().contains(
+    each(
+      "starts with £6,000. The one with more cash after 10 rounds wins.",
+      "A canal costs £200 a mile, and £500 for a lock",
+      "A road costs £250 a mile, and £100 for a cutting",
+      "A tunnel through a crag costs £1,500.",
+      "takes a bridge, for £400.",
+      "add one at a bridge, for £300.",
+      "and £5 to the porters",
+    )
+  )
+}
+
+test "the rules publish the steps of the tie rule, in order" {
+  (_, some(ties)) = rules().cut_text("Ties: ") else panic("the tie rule is published")
+  expect ties.words().list().join(" ")
+    == "of the routes with the lowest fare, cargo takes "
+      + "1. the one with the fewest transfers, then "
+      + "2. the one with the fewest miles, then "
+      + "3. the one that starts with the company that leads the round, then "
+      + "4. where they first part, the one that takes the older mile. "
+      + "A line is built from its first place to its last, and any mile comes before a transfer."
+}
