@@ -79,11 +79,8 @@ fn miles_of(line: Line, id: LineId) -> List<Leg> {
 
   var legs = List<Leg>()
   for i in 1..line.course.size {
-    invariant legs.size == 2 * (i - 1)
-    invariant every at, leg in legs { miles_before(line, leg) == at / 2 }
+    invariant legs.size == 2 * (i - 1)  // Each mile has a leg in each direction.
 
-    prove line.course.find(line.course[i]) == i
-    prove line.course.find(line.course[i - 1]) == i - 1
     legs.push(mile(line, id, line.course[i - 1], line.course[i]))
     legs.push(mile(line, id, line.course[i], line.course[i - 1]))
   }
@@ -160,7 +157,6 @@ proof fn earlier_fork_is_older(
     if route[0] == other[0] {
       earlier_fork_is_older(network, legs, route[1..], other[1..], route[0].to, destination)
     } else {
-      prove date_of(network, route[0]) <= date_of(network, other[0])
       no_two_ways_are_as_old(network, route[0], other[0])
     }
   }

@@ -229,7 +229,6 @@ pub fn Network.add_line(edit self, take line: Line) {
 
   prove line.course.filter(site => @needs_bridge(line.owner, site)).size
     == line.course.count(site => is_new_crossing(self, line.owner, site))
-  prove line.course.count(site => is_new_crag(self, line.owner, site)) >= 0
   @bridges.append(line.course.filter(site => @needs_bridge(line.owner, site)))
   @lines.push(line)
 }

@@ -169,7 +169,7 @@ fn best_ranks(legs: [Leg], destination: Site) -> Ranks {
     var is_changed = false
     for at, leg in legs {
       invariant has_arrived(best, destination) and has_no_negative_rank(best)
-      invariant is_attainable(legs, best, destination)
+      invariant is_attainable(legs, best, destination)  // Each rank so far came from a leg.
       invariant is_changed or every done in legs[..at] { is_no_shortcut(done, best) }
 
       by_leg = rank_by(leg, best)
