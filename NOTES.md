@@ -23,4 +23,5 @@
 - A wharf serves both companies, whoever built it.
 - A toll is a whole number from 0 to 999, and stays until it's changed.
 - `build` takes the cheapest free ground from each named place to the next, and never passes a site twice.
+- `undo` goes back to the start of the current turn, and no further.
 - The end of the input is the same as `quit`. Games aren't saved.

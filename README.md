@@ -40,13 +40,30 @@ Worth, Fare and "lost by" are pounds a ton, and "won" is the tolls on the whole 
 **The computer** values each line that it considers by the most that it could charge there, so it goes for bottlenecks. It undercuts you when it has the last word, and guards against your reply when it leads.
 
 ## What's proved
-These hold for every network and every set of tolls, whenever the code returns an answer. That it always does is only tested.
+These hold for every map, network and set of tolls, whenever the code returns an answer. That it always does is only tested. The proofs are about the moves that the game is given and the accounts that it keeps. They stop short of what's typed and what's printed.
+
+**Freight**
 - Cargo that moves takes an unbroken route over lines that exist, at their posted tolls, and changes carriers only at wharves. No other route is cheaper.
-- Cargo stays home exactly when no route costs its worth or less.
-- Ties follow steps 1 to 3. For step 4, cargo takes the choice that's earlier in the program's list of miles and transfers. That the list is in order of age is only tested.
+- Cargo stays home exactly when no route costs its worth or less. It has "no route" only if there's none. If it's "too dear", the fare that's recorded is the cheapest route's.
+- Ties follow all four steps of the rule.
+- Each round's accounts have one shipment for each trade that's open: the first ten in round 1, and one more in each later round. They follow the rules above, at the tolls posted when the round ends and under that round's leader. They never change afterward.
+
+**Money**
 - A company's income is exactly the tolls on its miles, times the tons that used them. The two incomes and the porters' fees add up to what the shippers paid.
-- A company's cash is its capital and its tolls, less what it has paid for works, and is never negative. A refused move changes nothing, and no move changes the rival's cash, lines or tolls.
-- Wherever the two companies meet outside a town, there's a bridge.
+- A company's cash is its capital and its tolls, less what it has paid for works, and is never negative.
+- A line costs its builder the price of every mile, every level up or down, every crag that it hasn't tunneled yet, and every new meeting with the rival outside a town. A wharf costs its price, and setting a toll is free. The amounts, such as £400 for a bridge, are only tested.
+- The two companies together have always paid at least the price of all the miles, locks, cuttings, bridges and added wharves that stand.
+
+**Building and turns**
+- A line runs from neighbor to neighbor and passes no site twice, and a mile holds one line.
+- Wherever the two companies meet outside a town, there's a bridge. Every town has a wharf, and any other wharf is at a bridge.
+- A move is accepted exactly when the company can pay for it, and it's the turn's first line on a free and unbroken course, a wharf at a bridge that has none, or a toll on the company's own line. It then changes no other line, toll or wharf.
+- A refused move changes nothing, and no move changes the rival's cash, lines or tolls.
+- The canal leads the odd rounds and the road the even ones, and each has one turn in a round.
+- `undo` restores the game as it was when the current turn began.
 
 ## What's only tested
-The prices of miles, locks, tunnels and bridges; which moves are allowed; who leads and what cargo is offered in each round; the surveyor; the computer; the commands; and all that's printed. Routes and ties are also compared with a model that tries every journey, and a script audits the printed accounts of a whole game.
+- The amounts of the prices, the transfer fee and the capital, and that the game lasts its full ten rounds.
+- The map and the trades that a seed gives, the surveyor, and reading commands.
+- All that's printed. Each shipment's fare, route, "won", "lost by" and "lost a tie" are compared with a model that tries every journey, on drawn networks. A script audits each company's printed accounts through a whole game.
+- The computer. Its moves go through the same rules as a person's, so each is checked as it's made, and the program would stop with a panic if one were refused. Tests have it answer positions that are built at random.
