@@ -28,6 +28,17 @@ test "the accounts show each shipment won, shared, lost or left at home" {
   ]
 }
 
+test "a loss by one pound isn't called a tie" {
+  (last_toll, expected) = each((0, "lost a tie"), (1, "lost by 1"), (999, "lost by 999"))
+  built = network_of([
+    line(:canal, "b2 c2 d2", 3),
+    line(:road, "b2 b1 c1 d1", 2),
+    line(:road, "d1 d2", last_toll),
+  ])
+  offered = [Trade { from: :ashby, to: :burslem, tons: 3, worth: 50 }]
+  expect verdict(built, freight.ship_all(built, offered, :road)[0], :road) == expected
+}
+
 // What the accounts should tell a company, given every journey and the one that the cargo took.
 fn expected_verdict(possible: [Journey], taken: Journey, tons: Int, company: Company) -> Text {
   if taken.stops.any(stop => stop.carrier == company) {

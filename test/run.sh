@@ -8,7 +8,7 @@ set -eu
 cmp first second
 
 # The printed accounts add up: a company's tolls in a round are the sum of its own column, its total
-# is the sum of its rounds, and its cash is its capital and tolls, less the works that were announced.
+# is the sum of its rounds, and its cash is its capital and tolls, less the announced works.
 sed 's/£//g; s/,//g' first | awk '
   / builds / { builder = $1 }
   /It costs/ { works[builder] += $3 }
