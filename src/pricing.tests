@@ -17,6 +17,25 @@ test "a rival is undercut, or matched if the tie is won" {
   expect built.lines.map(way => way.toll) == [9, 8]
 }
 
+test "a rival is undercut by two lines end to end, though neither could do it alone" {
+  var built = network_of([
+    line(:road, "b2 b1 c1 d1 e1 f1 f2", 3),
+    line(:canal, "b2 c2 d2", 25),
+    line(:canal, "d2 e2 f2", 25),
+  ])
+  coal_market(:road).tune_tolls(edit built, :canal)
+
+  // Matching the road's 18 is enough, since the canal is the shorter.
+  expect coal_market(:road).income(built, :canal) == 2 * 18
+}
+
+test "a company that holds both ways to a town doesn't undercut itself" {
+  var built =
+    network_of([line(:canal, "b2 c2 d2 e2 f2", 3), line(:canal, "b2 b1 c1 d1 e1 f1 f2", 2)])
+  coal_market(:road).tune_tolls(edit built, :canal)
+  expect coal_market(:road).income(built, :canal) == 2 * 100
+}
+
 test "a leader cuts its toll until undercutting it no longer pays" {
   // The road has Elland's wool to itself, and would have to charge that less to win the coal too.
   var built = network_of([line(:canal, "b2 c2 d2", 50), line(:road, "b4 b3 b2 b1 c1 d1 d2", 50)])
