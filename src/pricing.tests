@@ -1,4 +1,6 @@
-import ./fixtures { line, network_of }
+import random { Rng }
+import ./fixtures { line, network_of, sites }
+import ./network { Line }
 
 fn coal_market(favored: Company) -> Market {
   Market { trades: [Trade { from: :ashby, to: :cromford, tons: 2, worth: 100 }], favored }
@@ -78,4 +80,38 @@ test "skipping tolls never misses the best one" (
   }
 
   expect market.best_toll(built, 0).income == most
+}
+
+// One way by canal, cut into lines at random, each at any toll.
+fn in_pieces(names: Str, edit rng: Rng) -> List<Line> {
+  course = sites(names)
+  var pieces = List<Line>(), start = 0
+  for end in 1..course.size {
+    if end < course.size - 1 and rng.chance(0.6) { continue }
+    pieces.push(Line { owner: :canal, course: copy course[start..=end], toll: rng.below(40) })
+    start = end
+  }
+
+  pieces
+}
+
+test "each market pays all it can, whatever lines serve it and whatever their tolls were" (
+  seed: u64,
+  has_second_way: Bool,
+  favored: Company,
+) {
+  var rng = random.new(seed)
+  road_toll = rng.between(1, 40)
+  var lines = in_pieces("b2 b1 c1 d1 e1 f1 f2", edit rng) + in_pieces("f4 g4 h4", edit rng)
+  if has_second_way { lines.append(in_pieces("b2 b3 c3 d3 e3 f3 f2", edit rng)) }
+  var built = network_of(lines + [line(:road, "b2 c2 d2 e2 f2", road_toll)])
+  coal = Trade { from: :ashby, to: :cromford, tons: 2, worth: u16(rng.between(20, 150)) }
+  grain = Trade { from: :goole, to: :hythe, tons: 5, worth: u16(rng.between(20, 150)) }
+  market = Market { trades: [coal, grain], favored }
+  market.tune_tolls(edit built, :canal)
+
+  // The coal's six miles have to cost less than the road's four. The grain's two have no rival.
+  coal_toll = min(Int(coal.worth), 4 * road_toll - 1) / 6
+  grain_toll = Int(grain.worth) / 2
+  expect market.income(built, :canal) >= 2 * 6 * coal_toll + 5 * 2 * grain_toll
 }
