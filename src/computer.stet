@@ -89,7 +89,7 @@ fn with_best_line(duel: Game) -> Game {
   for course in candidate_courses(duel) {
     with_line = after(duel, :line(course, 0)) else continue
     changed = after(with_line, :wharf(course[course.size - 1])) else with_line
-    trial = outlook(duel).best_toll(changed.network, id)
+    trial = outlook(duel).best_toll(changed.network, [id])
     expected = changed.cash(duel.mover()) + trial.income
     if expected > best_prospects {
       best = with_toll(changed, id, trial.toll)

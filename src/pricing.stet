@@ -7,53 +7,94 @@ import ./network { LineId, Network, Toll, max_toll }
 // The cargo that tolls are tried on, and who wins its dead heats.
 pub data Market { trades: List<Trade>, favored: Company }
 
-// What came of one toll on one line. The income is its owner's, from all its lines.
+// Lines of one company that are given the same toll.
+type Group = List<LineId> where it.size > 0
+
+// What came of one toll on a group of lines. The income is their owner's, from all its lines.
 pub data Trial { toll: Toll, ton_miles: Int, income: Int }
 
 pub fn Market.income(self, built: Network, company: Company) -> Int {
   freight.income(freight.ship_all(built, @trades, @favored), company)
 }
 
-// The toll that earns the line's owner most, if no other toll changes.
-pub fn Market.best_toll(self, built: Network, id: LineId) -> Trial {
+// The toll that earns the group's owner most, if no other toll changes.
+pub fn Market.best_toll(self, built: Network, group: Group) -> Trial {
   var draft = copy built
-  free = @try_toll(edit draft, id, 0)
-  dearest = @try_toll(edit draft, id, max_toll)
-  @best_between(edit draft, id, free, dearest)
+  free = @try_toll(edit draft, group, 0)
+  dearest = @try_toll(edit draft, group, max_toll)
+  @best_between(edit draft, group, free, dearest)
 }
 
-// A higher toll never brings a line more traffic. So where two tolls get the same traffic, no cargo
-// changes its route between them, and the tolls in between needn't be tried.
-fn Market.best_between(self, edit built: Network, id: LineId, low: Trial, high: Trial) -> Trial {
+// A higher toll never brings a group more traffic. So where two tolls get the same traffic, no
+// cargo changes its route between them, and the tolls in between needn't be tried.
+fn Market.best_between(self, edit built: Network, group: Group, low: Trial, high: Trial) -> Trial {
   if low.ton_miles == high.ton_miles or high.toll - low.toll <= 1 { return better(low, high) }
-  middle = @try_toll(edit built, id, (low.toll + high.toll) / 2)
-  better(@best_between(edit built, id, low, middle), @best_between(edit built, id, middle, high))
+  middle = @try_toll(edit built, group, (low.toll + high.toll) / 2)
+  better(
+    @best_between(edit built, group, low, middle),
+    @best_between(edit built, group, middle, high),
+  )
 }
 
 fn better(low: Trial, high: Trial) -> Trial {
   if high.income > low.income { high } else { low }
 }
 
-fn Market.try_toll(self, edit built: Network, id: LineId, toll: Toll) -> Trial {
-  built.set_toll(id, toll)
+fn Market.try_toll(self, edit built: Network, group: Group, toll: Toll) -> Trial {
+  set_tolls(edit built, group, toll)
   shipments = freight.ship_all(built, @trades, @favored)
   ton_miles = shipments.sum(shipment => {
     :carried(route) = shipment.outcome else return 0
-    shipment.trade.tons * route.count(leg => leg.line == id)
+    shipment.trade.tons * route.count(leg => leg.line is some(id) and group.has(id))
   })
 
-  Trial { toll, ton_miles, income: freight.income(shipments, built.lines[id].owner) }
+  Trial { toll, ton_miles, income: freight.income(shipments, built.lines[group[0]].owner) }
 }
 
-// Changes one of the company's tolls at a time, until no such change would earn it more.
+fn set_tolls(edit built: Network, ids: [LineId], toll: Toll) {
+  for id in ids { built.set_toll(id, toll) }
+}
+
+// Sets the company's tolls to earn the most that it can find.
 pub fn Market.tune_tolls(self, edit built: Network, company: Company) {
+  groups = single_lines(built, company) + @through_routes(built, company)
+  @improve_tolls(edit built, company, groups)
+
+  // Two cheap lines side by side hold each other's tolls down, so it also starts from the top.
+  var afresh = copy built
+  set_tolls(edit afresh, built.lines_of(company), max_toll)
+  @improve_tolls(edit afresh, company, groups)
+  if @income(afresh, company) > @income(built, company) { built = afresh }
+}
+
+fn single_lines(built: Network, company: Company) -> List<Group> {
+  built.lines_of(company).map(id => Group([id]))
+}
+
+// The lines that each trade would use end to end, if the company charged nothing. Winning it may
+// take a cut on all of them at once.
+fn Market.through_routes(self, built: Network, company: Company) -> List<Group> {
+  own = built.lines_of(company)
+  var free = copy built, groups = List<Group>()
+  set_tolls(edit free, own, 0)
+  for shipment in freight.ship_all(free, @trades, @favored) {
+    :carried(route) = shipment.outcome else continue
+    used = own.filter(id => route.any(leg => leg.line == id))
+    if used.size > 1 { groups.push_unique(used) }
+  }
+
+  groups
+}
+
+// Changes one group's toll at a time, until no such change would earn the company more.
+fn Market.improve_tolls(self, edit built: Network, company: Company, groups: [Group]) {
   var income = @income(built, company)
   loop {
     before = income
-    for id in built.lines_of(company) {
-      best = @best_toll(built, id)
+    for group in groups {
+      best = @best_toll(built, group)
       if best.income > income {
-        built.set_toll(id, best.toll)
+        set_tolls(edit built, group, best.toll)
         income = best.income
       }
     }
@@ -80,8 +121,9 @@ pub fn Market.guard_tolls(self, edit built: Network, company: Company) {
   }
 }
 
+// This runs for every cut that's tried, so to be quick it has the rival change one toll at a time.
 fn Market.income_after_reply(self, built: Network, company: Company) -> Int {
   var replied = copy built
-  @tune_tolls(edit replied, company.rival())
+  @improve_tolls(edit replied, company.rival(), single_lines(built, company.rival()))
   @income(replied, company)
 }

@@ -8,13 +8,13 @@ fn coal_market(favored: Company) -> Market {
 
 test "a bottleneck takes all that the cargo has left to pay" {
   built = network_of([line(:road, "b2 c2 d2", 10), line(:canal, "d2 e2 f2")])
-  expect coal_market(:road).best_toll(built, 1) == Trial { toll: 37, ton_miles: 4, income: 148 }
+  expect coal_market(:road).best_toll(built, [1]) == Trial { toll: 37, ton_miles: 4, income: 148 }
 }
 
 test "a rival is undercut, or matched if the tie is won" {
   var built =
     network_of([line(:road, "b2 b1 c1 d1 e1 f1 f2", 9), line(:canal, "b2 b3 c3 d3 e3 f3 f2", 999)])
-  expect coal_market(:canal).best_toll(built, 1).toll == 9
+  expect coal_market(:canal).best_toll(built, [1]).toll == 9
   coal_market(:road).tune_tolls(edit built, :canal)
   expect built.lines.map(way => way.toll) == [9, 8]
 }
@@ -59,6 +59,7 @@ test "skipping tolls never misses the best one" (
   worths: [SmallWorth; 3],
   favored: Company,
 ) {
+  group: List<LineId> = each([0], [0, 1])
   var built = network_of([
     line(:canal, "b2 c2 d2"),
     line(:canal, "d2 e2 f2", tolls[0]),
@@ -75,11 +76,11 @@ test "skipping tolls never misses the best one" (
   // No cargo here can pay more than 30 a mile for two miles.
   var most = 0
   for toll in 0..=31 {
-    built.set_toll(0, toll)
+    for id in group { built.set_toll(id, toll) }
     most = max(most, market.income(built, :canal))
   }
 
-  expect market.best_toll(built, 0).income == most
+  expect market.best_toll(built, group).income == most
 }
 
 // One way by canal, cut into lines at random, each at any toll.
