@@ -28,6 +28,17 @@ test "it builds a line and the wharf at its end in one turn" {
   expect plan_turn(duel) == [:line(sites("h2 h1"), 105), :wharf(at("h1"))]
 }
 
+test "it buys no wharf where a branch joins its own line at a bridge" {
+  var duel = Game(plain(), [Trade { from: :ashby, to: :elland, tons: 9, worth: 110 }])
+  duel.play(:line(sites("b2 b3"), 0))
+  duel.end_turn()
+  duel.play(:line(sites("a3 b3 c3"), 10))
+  for _ in 0..2 { duel.end_turn() }
+  moves = plan_turn(duel)
+  expect moves[0] is :line(course, _) and course == sites("b4 b3")
+  expect not moves.any(move => move is :wharf(_))
+}
+
 test "it builds nothing that can't pay for itself in the rounds that are left" {
   var duel = Game(plain(), [Trade { from: :ashby, to: :burslem, tons: 5, worth: 50 }])
   expect plan_turn(duel) == [:line(sites("b2 c2 d2"), 25)]
