@@ -69,3 +69,18 @@ test "its plan is allowed in any position, and its last word can't be bettered b
     }
   }
 }
+
+// All of a drawn position's trades are open, so no wharf is bought for cargo that's yet to come.
+test "with the last word, it buys a wharf only where cargo then changes carriers" (seed: u64) {
+  var rng = random.new(seed)
+  var duel = positions.draw(edit rng)
+  if duel.is_leaders_turn { duel.end_turn() }
+  before = duel.network.wharves.size
+  for move in plan_turn(duel) { duel.play(move) }
+  for site in duel.network.wharves[before..] {
+    expect duel.forecast().any(shipment => {
+      :carried(route) = shipment.outcome else return false
+      route.any(leg => leg.line is none and leg.from.site == site)
+    })
+  }
+}
