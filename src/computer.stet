@@ -16,15 +16,30 @@ pub fn plan_turn(duel: Game) -> List<Move> {
   // The cheaper remedies come first, or a line would get the credit for traffic that a change of
   // toll or a wharf could have won.
   draft = with_best_line(with_wharves(with_tuned_tolls(duel)))
-  moves_between(duel.network, priced_for_this_round(draft))
+  planned = priced_for_this_round(draft)
+  needed = wharves_needed(draft, planned)
+  moves_between(duel.network, planned).filter(move => move is not :wharf(site) or needed.has(site))
+}
+
+fn this_round(duel: Game) -> Market {
+  Market { trades: duel.trades_in(duel.round()), favored: duel.leader() }
 }
 
 fn priced_for_this_round(duel: Game) -> Network {
-  market = Market { trades: duel.trades_in(duel.round()), favored: duel.leader() }
+  market = this_round(duel)
   var priced = copy duel.network
   market.tune_tolls(edit priced, duel.mover())
   if duel.is_leaders_turn { market.guard_tolls(edit priced, duel.mover()) }
   priced
+}
+
+// A wharf in the draft may turn out needless, once the line and the tolls are settled. Cargo that's
+// yet to open is tried at the draft's tolls, since this round's weren't set for it.
+fn wharves_needed(draft: Game, planned: Network) -> List<Site> {
+  now = this_round(draft)
+  later = outlook(draft)
+  now.wharves_used(planned)
+    + Market { ..later, trades: later.trades[now.trades.size..] }.wharves_used(draft.network)
 }
 
 fn moves_between(before: Network, planned: Network) -> List<Move> {

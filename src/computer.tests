@@ -28,6 +28,14 @@ test "it builds a line and the wharf at its end in one turn" {
   expect plan_turn(duel) == [:line(sites("h2 h1"), 105), :wharf(at("h1"))]
 }
 
+test "a line that's built for next round's cargo gets its wharf too" {
+  later = Trade { from: :ashby, to: :dudley, tons: 9, worth: 110 }
+  var duel = Game(plain(), List.filled(10, Trade { ..later, worth: 0, to: :elland }) + [later])
+  duel.play(:line(sites("b2 b1 c1 d1 e1 f1 g1 h1"), 0))
+  duel.end_turn()
+  expect plan_turn(duel) == [:line(sites("h2 h1"), 105), :wharf(at("h1"))]
+}
+
 test "it buys no wharf where a branch joins its own line at a bridge" {
   var duel = Game(plain(), [Trade { from: :ashby, to: :elland, tons: 9, worth: 110 }])
   duel.play(:line(sites("b2 b3"), 0))

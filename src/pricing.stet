@@ -2,6 +2,7 @@
 // is priced up to the cargo's worth, and one that it can is priced just under the way round.
 import ./company { Company }
 import ./freight { Trade }
+import ./land { Site }
 import ./network { LineId, Network, Toll, max_toll }
 
 // The cargo that tolls are tried on, and who wins its dead heats.
@@ -15,6 +16,13 @@ pub data Trial { toll: Toll, ton_miles: Int, income: Int }
 
 pub fn Market.income(self, built: Network, company: Company) -> Int {
   freight.income(freight.ship_all(built, @trades, @favored), company)
+}
+
+pub fn Market.wharves_used(self, built: Network) -> List<Site> {
+  freight.ship_all(built, @trades, @favored).flat_map(shipment => {
+    :carried(route) = shipment.outcome else return []
+    route.filter(leg => leg.line is none).map(leg => leg.from.site)
+  })
 }
 
 // The toll that earns the group's owner most, if no other toll changes.
