@@ -70,6 +70,19 @@ test "a course is surveyed and priced for the company whose turn it is" {
     .ends_with("b2 c2 d2\nIt would cost £700 for 2 miles, 2 cuttings.\n")
 }
 
+test "the surveyor doesn't deny that a course exists when it has only shut itself in" {
+  var sitting = Session(game.generate(1), Company.all)
+  expect sitting.answer("survey D B E A").contains("It would cost")
+  expect not sitting.answer("survey A E B D").starts_with("No free course")
+}
+
+test "help doesn't promise the cheapest line, since another order of the places may cost less" {
+  var sitting = Session(game.generate(5), Company.all)
+  expect sitting.answer("survey H G B").contains("£4,800")
+  expect sitting.answer("survey B G H").contains("£3,300")
+  expect not sitting.answer("help").contains("cheapest line")
+}
+
 test "old accounts don't change with the tolls" {
   var sitting = coal_session()
   _ = sitting.answer_all("build A B; done; build A B; done")
