@@ -76,6 +76,28 @@ test "the surveyor doesn't deny that a course exists when it has only shut itsel
   expect not sitting.answer("survey A E B D").starts_with("No free course")
 }
 
+test "a course that exists is never denied, and naming all its sites gets just that course" (
+  seed: u64,
+) {
+  var rng = random.new(seed)
+  var sitting = Session(positions.draw(edit rng), Company.all)
+  built = sitting.duel.network
+  var course: List<Site> = [rng.below(land.site_count)]
+  for i in 0..60 {
+    onward =
+      land.neighbors(course[i]).filter(site => built.obstacle_to_line(course + [site]) is none)
+    course.push(rng.choice(onward) else break)
+  }
+
+  names = course.map(site => site_name(site))
+  if names.size < 2 { return }
+  expect sitting.answer("survey {names.join(" ")}").lines()[0] == names.join(" ")
+  for gap in 2..10 {
+    some_names = names.chunks(gap).map(stretch => stretch[0])
+    expect not sitting.answer("survey {some_names.join(" ")}").starts_with("No free course")
+  }
+}
+
 test "help doesn't promise the cheapest line, since another order of the places may cost less" {
   var sitting = Session(game.generate(5), Company.all)
   expect sitting.answer("survey H G B").contains("£4,800")
