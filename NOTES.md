@@ -4,6 +4,7 @@
 - Does "a network duel" mean play over a computer network? It's taken to mean a duel between two transport networks, at one terminal.
 - Who is paid for a transfer? Income has to equal the tolls, so the fee goes to the wharf's porters, and to neither company.
 - Does a crossing in a town need a bridge? A town is taken to have its own, so the companies meet there for nothing.
+- Should `build` find the cheapest line through all its places? It settles one stretch at a time, so on seed 5 the canal pays £4,800 for `H G B` and £3,300 for `B G H`. It could try both ends, or search harder, at the cost of a course that's harder to foresee.
 
 ## Rules that must always hold
 1. Cargo takes a cheapest route of all that are open, counting tolls and transfers.
@@ -22,6 +23,6 @@
 - Whoever comes second to a site pays for the bridge. Each company pays for its own tunnel.
 - A wharf serves both companies, whoever built it.
 - A toll is a whole number from 0 to 999, and stays until it's changed.
-- `build` takes the cheapest free ground from each named place to the next, and never passes a site twice.
+- `build` takes the cheapest free ground from each named place to the next, and never passes a site twice. An early stretch can make a later one dearer, or shut it out. Naming every site gets any course that's allowed.
 - `undo` goes back to the start of the current turn, and no further.
 - The end of the input is the same as `quit`. Games aren't saved.

@@ -8,7 +8,7 @@ import ./reports { pounds }
 
 pub fn command_list() -> Text {
   """
-    survey A c4 B   price the cheapest line through these places
+    survey A c4 B   price a line by the cheapest way from each place to the next
     build A B at 8  build that line, at this toll (or {default_toll}, if you leave it out)
     wharf c4        add a wharf at a bridge
     toll C1 12      set a line's toll, in pounds a ton for each mile

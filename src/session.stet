@@ -4,11 +4,11 @@ import ./company { Company }
 import ./computer
 import ./game { Game, Move, Refusal }
 import ./help
-import ./land { Site, site_name }
+import ./land { Land, Site, site_name }
 import ./map
 import ./network { Obstacle }
 import ./reports { pounds }
-import ./survey
+import ./survey { Impasse }
 
 pub type Session {
   duel: Game,
@@ -22,7 +22,6 @@ pub type Session {
   claim @turn_start.accounts == @duel.accounts, @turn_start.is_leaders_turn == @duel.is_leaders_turn
 
 table Snag    | message: Str {
-  no_course   | "No free course runs through those places without touching itself."
   no_accounts | "That round hasn't been played."
   no_lines    | "You have no lines yet."
 }
@@ -46,6 +45,7 @@ pub fn Session.answer(edit self, typed: Str) -> Text {
     reason: Text = match e {
       Mistake(mistake) => mistake.message
       Snag(snag) => snag.message
+      Impasse(impasse) => explain_impasse(@duel.network.land, impasse)
       Refusal(refusal) => explain_refusal(refusal)
       Obstacle(obstacle) => explain_obstacle(obstacle)
     }
@@ -106,7 +106,7 @@ fn Session.accounts(self, round: Int) -> Text {
 }
 
 fn Session.course_through(self, places: [Site]) -> List<Site> {
-  survey.course_through(@duel.network, @duel.mover(), places) else fail Snag.no_course
+  survey.course_through(@duel.network, @duel.mover(), places)
 }
 
 fn Session.cash_left(self) -> Text { "That leaves {pounds(@duel.cash(@duel.mover()))}.\n" }
@@ -166,6 +166,15 @@ fn Session.briefing(self) -> Text {
 fn Session.turn_heading(self) -> Text {
   role = if @duel.is_leaders_turn { "leads" } else { "has the last word" }
   "\n== Round {@duel.round()} of {game.rounds}: {@duel.mover().title} {role} ==\n"
+}
+
+fn explain_impasse(countryside: Land, impasse: Impasse) -> Text {
+  match impasse {
+    :no_course => "No free course runs through those places without touching itself."
+    :cut_off(from, to) =>
+      "The surveyor reached {countryside.place_name(from)}, and found no way on to "
+        + "{countryside.place_name(to)}. Try naming more places."
+  }
 }
 
 fn explain_refusal(refusal: Refusal) -> Text {

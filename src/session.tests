@@ -73,7 +73,8 @@ test "a course is surveyed and priced for the company whose turn it is" {
 test "the surveyor doesn't deny that a course exists when it has only shut itself in" {
   var sitting = Session(game.generate(1), Company.all)
   expect sitting.answer("survey D B E A").contains("It would cost")
-  expect not sitting.answer("survey A E B D").starts_with("No free course")
+  expect sitting.answer("survey A E B D")
+    == "The surveyor reached Burslem, and found no way on to Dudley. Try naming more places.\n"
 }
 
 test "a course that exists is never denied, and naming all its sites gets just that course" (

@@ -1,17 +1,27 @@
-// Finds the cheapest course for a new line, so that a player only has to name the places on it.
+// Finds a cheap course for a new line, so that a player only has to name the places on it.
 import graph
 import ./company { Company }
 import ./land { Site, site_count }
 import ./network { Network }
 
-// Goes from each place to the next by the cheapest free ground that the course hasn't used yet.
-// Returns none if some place can't be reached that way, or is named twice.
-pub fn course_through(built: Network, builder: Company, places: [Site]) -> List<Site>? {
-  if Set.of(places).size < places.size { return none }
-  var course: List<Site> = [try places.first()]
+pub type Impasse =
+  | no_course            // No free course runs through the places in that order.
+  | cut_off(Site, Site)  // One might, if the earlier stretches took other ground.
+
+// Goes from each place to the next by the cheapest free ground that the course hasn't used yet. It
+// never goes back on a stretch, so the whole course may not be the cheapest.
+pub fn course_through(built: Network, builder: Company, places: [Site]) -> List<Site> {
+  require not places.is_empty()
+
+  if Set.of(places).size < places.size { fail Impasse.no_course }
+  var course: List<Site> = [places[0]]
   for i in 1..places.size {
+    (from, to) = (places[i - 1], places[i])
     avoided = course[..course.size - 1] + places[i + 1..]
-    stretch = try Survey(built, builder, avoided).course(places[i - 1], places[i])
+    stretch = Survey(built, builder, avoided).course(from, to) else {
+      fail if i == 1 { Impasse.no_course } else { Impasse.cut_off(from, to) }
+    }
+
     course.extend(stretch[1..])
   }
 

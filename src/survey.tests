@@ -11,11 +11,15 @@ test "a canal goes round a hill that a road goes over" {
 
 test "a course visits its places in order, without touching itself" {
   expect course_through(Network(plain()), :road, sites("a1 c1 b1")) == sites("a1 a2 b2 c2 c1 b1")
-  expect course_through(Network(plain()), :road, sites("a1 c1 a1")) is none
+  expect course_through(Network(plain()), :road, sites("a1 c1 a1")) fails :no_course
 }
 
 test "there's no course to a place whose miles are all taken" {
-  expect course_through(network_of([line(:road, "b1 a1 a2")]), :canal, sites("d4 a1")) is none
+  expect course_through(
+    network_of([line(:road, "b1 a1 a2")]),
+    :canal,
+    sites("d4 a1"),
+  ) fails :no_course
 }
 
 test "a surveyed course can be built, and no detour is cheaper" (seed: u64, builder: Company) {
@@ -23,8 +27,9 @@ test "a surveyed course can be built, and no detour is cheaper" (seed: u64, buil
   var built = Network(land.generate(edit rng))
   for owner in [builder, builder.rival(), builder, builder.rival()] {
     towns = rng.sample(built.land.town_sites, 3)
-    course = course_through(built, owner, [towns[0], towns[2]]) else continue
-    if course_through(built, owner, towns) is some(detour) {
+    course = course_through(built, owner, [towns[0], towns[2]]) catch _ { continue }
+    by_all_three: List<Site>? = course_through(built, owner, towns) catch _ { none }
+    if by_all_three is some(detour) {
       expect built.obstacle_to_line(detour) is none
       expect built.works_for(owner, course).cost(owner)
         <= built.works_for(owner, detour).cost(owner)
