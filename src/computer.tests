@@ -54,6 +54,12 @@ test "it builds nothing that can't pay for itself in the rounds that are left" {
   expect plan_turn(duel) == []
 }
 
+test "it weighs a trade of any size over all the rounds ahead" (tons: u8) {
+  duel = Game(plain(), [Trade { from: :ashby, to: :burslem, tons, worth: 50 }])
+  expect plan_turn(duel)
+    == if 6 * 50 * Int(tons) > 400 { [:line(sites("b2 c2 d2"), 25)] } else { [] }
+}
+
 test "it serves today's cargo before a richer trade that opens later" {
   today = Trade { from: :ashby, to: :burslem, tons: 5, worth: 50 }
   later = Trade { from: :goole, to: :hythe, tons: 9, worth: 50 }
