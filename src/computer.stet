@@ -77,7 +77,7 @@ fn outlook(duel: Game) -> Market {
   var trades = copy duel.trades_in(last_round)
   for position, edit trade in trades {
     first_round = max(duel.round(), game.opening_round(position))
-    trade.tons *= u8(last_round - first_round + 1)
+    trade.tons *= u32(last_round - first_round + 1)
   }
 
   Market { trades, favored: duel.mover().rival() }

@@ -8,7 +8,7 @@ import ./routes { Leg, Stop }
 pub const transfer_fee = 5
 
 // Cargo that's offered every round. Its worth is the most that a ton will pay for the whole trip.
-pub data Trade { from: Town, to: Town, tons: u8, worth: u16 }
+pub data Trade { from: Town, to: Town, tons: u32, worth: u16 }
 
 pub type Outcome = carried(route: List<Leg>) | too_dear(fare: Int) | no_route
 

@@ -75,7 +75,7 @@ fn draw_trades(countryside: Land, edit rng: Rng) -> List<Trade> {
       trades.push(Trade {
         from,
         to,
-        tons: u8(rng.between(2, 9)),
+        tons: u32(rng.between(2, 9)),
         worth: u16(20 + miles * rng.between(8, 14)),
       })
     }

@@ -71,14 +71,13 @@ test "each trade opens by the last round, and has its own pair of towns" (seed: 
   pairs =
     trades.map(trade => (min(Int(trade.from), Int(trade.to)), max(Int(trade.from), Int(trade.to))))
   expect trades.size == 19 and Set.of(pairs).size == 19
-
-  // The computer adds up six rounds of a trade's tons in a byte.
   expect trades.all(trade => 2 <= trade.tons <= 9)
 }
 
 test "a trade first moves in the round that it opens, and then in every round" {
   coal = Trade { from: :ashby, to: :burslem, tons: 1, worth: 50 }
-  var duel = Game(plain(), List.filled_by(20, position => Trade { ..coal, tons: u8(position + 1) }))
+  var duel =
+    Game(plain(), List.filled_by(20, position => Trade { ..coal, tons: u32(position + 1) }))
   duel.play(:line(sites("b2 c2 d2"), 1))
   while not duel.is_over() { duel.end_turn() }
 

@@ -30,7 +30,7 @@ fn draw_trades(edit rng: Rng) -> List<Trade> {
     trades.push(Trade {
       from: towns[0],
       to: towns[1],
-      tons: u8(rng.between(2, 9)),
+      tons: u32(rng.between(2, 9)),
       worth: u16(rng.between(20, 300)),
     })
   }
