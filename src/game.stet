@@ -30,9 +30,11 @@ pub type Game {
   claim @outlays.sum(outlay => outlay.cost) >= @network.price_above_ground()
   claim @accounts.size <= rounds
   claim every index, shipments in @accounts { covers_open_trades(shipments, @trades, index + 1) }
-  // The accounts of a finished round never change, and nor do the trades.
+  // The accounts of a finished round never change, and nor do the trades or the land.
   claim every method {
-    (old @accounts).is_prefix_of(@accounts) and @trades == old @trades
+    (old @accounts).is_prefix_of(@accounts)
+      and @trades == old @trades
+      and identical(@network.land, (old @network).land)
   }
   // A company builds one line a turn, whatever else it does in between.
   claim every method except [end_turn] {
@@ -56,6 +58,13 @@ spec fn leader_of(round: Int) -> Company {
 }
 
 pub fn Game.new(take land: Land, take trades: List<Trade>) -> Game {
+  claim identical(result.network.land, land), result.trades == trades
+
+  // The duel begins with the leader's whole first turn, nothing built, and equal capital.
+  claim result.accounts.is_empty(), result.is_leaders_turn, not result.has_built_line
+  claim result.network.lines.is_empty()
+  claim every company: Company { result.exact_cash(company) == starting_cash }
+
   Game { network: Network(land), trades }
 }
 
@@ -93,7 +102,12 @@ pub fn Game.trades_in(self, round: Int) -> [Trade] {
 
 pub fn Game.round(self) -> Int { @accounts.size + 1 }
 
-pub fn Game.is_over(self) -> Bool { @accounts.size >= rounds }
+pub fn Game.is_over(self) -> Bool {
+  // The duel ends once the tenth round's cargo has moved, and no sooner.
+  claim result == (@accounts.size == 10)
+
+  @accounts.size >= rounds
+}
 
 // The leader moves first, and so can be undercut. In return it wins dead heats.
 pub fn Game.leader(self) -> Company {
