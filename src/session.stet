@@ -20,6 +20,26 @@ pub type Session {
 }
   // Undo never goes back into an earlier turn.
   claim @turn_start.accounts == @duel.accounts, @turn_start.is_leaders_turn == @duel.is_leaders_turn
+  // The point that undo goes back to is set as each turn begins, and at no other time.
+  claim every method {
+    turns_ended(@duel) >= turns_ended(old @duel)
+      and identical(
+        @turn_start,
+        if turns_ended(@duel) == turns_ended(old @duel) { old @turn_start } else { @duel },
+      )
+  }
+  claim every method { @people == old @people }
+
+spec fn turns_ended(duel: Game) -> Int {
+  2 * duel.accounts.size + if duel.is_leaders_turn { 0 } else { 1 }
+}
+
+// The turns go canal, road, road, canal, and so on. The first is turn 0.
+spec fn has_no_persons_turn(people: [Company], first: Int, end: Int) -> Bool {
+  every turn in first..end {
+    not people.has(if turn % 4 is 0 | 3 { :canal } else { :road })
+  }
+}
 
 table Snag    | message: Str {
   no_accounts | "That round hasn't been played."
@@ -27,6 +47,8 @@ table Snag    | message: Str {
 }
 
 pub fn Session.new(take duel: Game, people: [Company]) -> Session {
+  claim identical(result.duel, duel), identical(result.turn_start, duel), result.people == people
+
   Session { duel, people, turn_start: duel }
 }
 
@@ -58,6 +80,14 @@ fn Session.obey(edit self, command: Command) -> Text {
   // Undo restores the game as it was when the turn began, and only `done` moves that point.
   claim if command is :undo { identical(@duel, old @turn_start) }
   claim identical(@turn_start, if command is :done { @duel } else { old @turn_start })
+
+  // Only `done` ends a turn, and looking at the game never changes it.
+  claim (turns_ended(@duel) > turns_ended(old @duel)) == (command is :done)
+  claim if command is :show(_) | :accounts(_) | :survey(_) | :quit { identical(@duel, old @duel) }
+
+  // After `done`, play stops at the next turn that's a person's, or at the end of the duel.
+  claim if command is :done { @duel.is_over() or @people.has(@duel.mover()) }
+  claim has_no_persons_turn(old @people, turns_ended(old @duel) + 1, turns_ended(@duel))
 
   match command {
     :show(page) => @show(page)
@@ -140,6 +170,9 @@ fn Session.end_turn(edit self) -> Text {
 
 // Plays the computer's turns, until a person has to move or the duel is over.
 fn Session.begin_turn(edit self) -> Text {
+  claim @duel.is_over() or @people.has(@duel.mover())
+  claim has_no_persons_turn(old @people, turns_ended(old @duel), turns_ended(@duel))
+
   var news = ""
   while not @duel.is_over() {
     news += @turn_heading()
