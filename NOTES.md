@@ -24,5 +24,7 @@
 - A wharf serves both companies, whoever built it.
 - A toll is a whole number from 0 to 999, and stays until it's changed.
 - `build` takes the cheapest free ground from each named place to the next, and never passes a site twice. An early stretch can make a later one dearer, or shut it out. Naming every site gets any course that's allowed.
+- "Lost by" and "lost a tie" compare the fare with the loser's cheapest route over its own lines alone. A smaller cut may win it part of a mixed route.
+- The map doesn't show a crag's level, though locks and cuttings there are charged. `survey` counts them.
 - `undo` goes back to the start of the current turn, and no further.
 - The end of the input is the same as `quit`. Games aren't saved.

@@ -37,7 +37,7 @@ Worth, Fare and "lost by" are pounds a ton, and "won" is the tolls on the whole 
 3. the one that starts with the company that leads the round, then
 4. where they first part, the one that takes the older mile. A line is built from its first place to its last, and any mile comes before a transfer.
 
-**The computer** values each line that it considers by the most that it could charge there, so it goes for bottlenecks. It undercuts you when it has the last word, and guards against your reply when it leads.
+**The computer** values each line that it considers by the most that it could charge there, so it goes for bottlenecks. It undercuts you where that pays when it has the last word, on several lines at once if need be. When it leads, it guards against a reply that changes one toll at a time. It doesn't try every set of tolls, so it can be outpriced.
 
 ## What's proved
 These hold for every map, network and set of tolls, whenever the code returns an answer. That it always does is only tested. The proofs are about the moves that the game is given and the accounts that it keeps. They stop short of what's typed and what's printed.
@@ -59,11 +59,12 @@ These hold for every map, network and set of tolls, whenever the code returns an
 - Wherever the two companies meet outside a town, there's a bridge. Every town has a wharf, and any other wharf is at a bridge.
 - A move is accepted exactly when the company can pay for it, and it's the turn's first line on a free and unbroken course, a wharf at a bridge that has none, or a toll on the company's own line. It then changes no other line, toll or wharf.
 - A refused move changes nothing, and no move changes the rival's cash, lines or tolls.
-- The canal leads the odd rounds and the road the even ones, and each has one turn in a round.
+- The companies start with equal capital and no lines, and the duel lasts ten rounds. The canal leads the odd rounds and the road the even ones, and each has one turn in a round.
+- `done` is the only command that ends a turn, and play then stops at the next turn that's a person's. The commands that show something, and `survey`, leave the game as it is.
 - `undo` restores the game as it was when the current turn began.
 
 ## What's only tested
-- The amounts of the prices, the transfer fee and the capital, and that the game lasts its full ten rounds.
+- The amounts of the prices, the transfer fee and the capital.
 - The map and the trades that a seed gives, the surveyor, and reading commands.
 - All that's printed. Each shipment's fare, route, "won", "lost by" and "lost a tie" are compared with a model that tries every journey, on drawn networks. A script audits each company's printed accounts through a whole game.
-- The computer. Its moves go through the same rules as a person's, so each is checked as it's made, and the program would stop with a panic if one were refused. Tests have it answer positions that are built at random.
+- The computer. Its moves go through the same rules as a person's, so each is checked as it's made, and the program would stop with a panic if one were refused. Tests have it answer positions that are built at random, and check its tolls and wharves there.
