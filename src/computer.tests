@@ -98,3 +98,47 @@ test "with the last word, it buys a wharf only where cargo then changes carriers
     })
   }
 }
+
+// What the leader earns in this round, if the rival then puts its one line at the toll that suits
+// it best. No cargo in these tests can pay more than 50 a mile on that line.
+fn leaders_income_after_reply(take duel: Game) -> Int {
+  duel.end_turn()
+  [id] = duel.network.lines_of(duel.mover()) else panic("the rival has one line")
+  var replies = List<List<freight.Shipment>>()
+  for toll in 0..=50 { replies.push(with_toll(duel, id, toll).forecast()) }
+  best = replies.max_by(reply => freight.income(reply, duel.mover())) else panic("there are tolls")
+  freight.income(best, duel.leader())
+}
+
+test "when it leads, it gives up some toll so that the reply won't take its cargo" {
+  // The road has Elland's wool to itself, and would have to charge that less to win the coal too.
+  coal = Trade { from: :ashby, to: :burslem, tons: 2, worth: 100 }
+  var duel = Game(plain(), [coal, Trade { ..coal, from: :elland, to: :ashby }])
+  duel.play(:line(sites("b2 c2 d2"), 50))
+  duel.end_turn()
+  duel.play(:line(sites("b4 b3 b2 b1 c1 d1 d2"), 50))
+
+  // By round 9, no new line could pay for itself.
+  while duel.round() < 9 { duel.end_turn() }
+  expect freight.income(duel.forecast(), :canal) == 200
+  expect leaders_income_after_reply(duel) == 0
+
+  for move in plan_turn(duel) { duel.play(move) }
+  expect leaders_income_after_reply(duel) == 120
+}
+
+test "leading round 2 of seed 1, it takes less before the reply so as to keep more after it" {
+  var duel = game.generate(1)
+  towns = [duel.network.land.site_of(:burslem), duel.network.land.site_of(:hythe)]
+  duel.play(:line(survey.course_through(duel.network, :canal, towns), 14))
+  for _ in 0..2 {
+    duel.end_turn()
+    for move in plan_turn(duel) { duel.play(move) }
+  }
+
+  // This is what it would charge on R1 if the canal couldn't reply.
+  unguarded = with_toll(duel, 1, 14)
+  expect freight.income(duel.forecast(), :road) < freight.income(unguarded.forecast(), :road)
+  expect leaders_income_after_reply(duel) > leaders_income_after_reply(unguarded)
+  expect duel.network.lines[1].toll == 5
+}
