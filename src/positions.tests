@@ -1,10 +1,10 @@
-// Positions that careless people might reach, for the computer to answer.
+// Positions that careless people might reach, for the computer or the surveyor to answer.
 import random { Rng }
 import ./fixtures { plain }
 import ./freight { Trade }
 import ./game { Game, Move }
 import ./land { Land, Site, site_count }
-import ./network { max_toll }
+import ./network { Network, max_toll }
 
 // The start of any turn of the game, after both companies have wandered about at random.
 pub fn draw(edit rng: Rng) -> Game {
@@ -52,4 +52,14 @@ fn draw_move(duel: Game, edit rng: Rng) -> Move {
   }
 
   :line(course, toll)
+}
+
+// Two to five places for a line. Most are towns, and one may come up twice.
+pub fn draw_places(built: Network, edit rng: Rng) -> List<Site> {
+  var places = rng.sample(built.land.town_sites, rng.between(2, 5))
+  for edit place in places {
+    if rng.chance(0.3) { place = rng.below(site_count) }
+  }
+
+  places
 }

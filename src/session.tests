@@ -72,9 +72,91 @@ test "a course is surveyed and priced for the company whose turn it is" {
 
 test "the surveyor doesn't deny that a course exists when it has only shut itself in" {
   var sitting = Session(game.generate(1), Company.all)
-  expect sitting.answer("survey D B E A").contains("It would cost")
+  expect sitting.answer("survey D f8 F A G").contains("It would cost")
+  expect sitting.answer("survey D F A G")
+    == "The surveyor reached Ashby, and found no way on to Goole. Try naming more places.\n"
+  expect sitting.answer("survey G A F D")
+    == "The surveyor reached Frome, and found no way on to Dudley. Try naming more places.\n"
+  expect sitting.answer("survey A B A")
+    == "No free course runs through those places without touching itself.\n"
+}
+
+test "the cheaper end's course is taken, and runs from the first place named" {
+  var sitting = Session(game.generate(5), Company.all)
+  expect sitting.answer("survey H G B")
+    == "k6 k7 k8 j8 j7 j6 i6 h6 g6 f6\nIt would cost £3,300 for 9 miles, 3 locks.\n"
+  expect sitting.answer("survey B G H")
+    == "f6 g6 h6 i6 j6 j7 j8 k8 k7 k6\nIt would cost £3,300 for 9 miles, 3 locks.\n"
+  expect sitting.answer("build Hythe Goole Burslem at 12")
+    == "Canal builds C1, Hythe - Goole - Burslem, at a toll of 12.\n"
+      + "  It costs £3,300 for 9 miles, 3 locks.\nThat leaves £2,700.\n"
+  expect sitting.duel.network.lines[0].course == fixtures.sites("k6 k7 k8 j8 j7 j6 i6 h6 g6 f6")
+  expect sitting.answer("lines").ends_with("\nC1        9    12  Hythe - Goole - Burslem\n")
+  expect sitting.answer("forecast")
+    .contains("\n9t grain  Goole     Burslem      80    72  won 648  lost  C1\n")
+}
+
+test "at the same price, the course from the first place named is taken" {
+  var sitting = Session(game.generate(1), Company.all)
+  expect sitting.answer("survey C G F")
+    == "f4 g4 h4 i4 j4 j5 k5 k4 k3 l3 l2\nIt would cost £2,000 for 10 miles.\n"
+  expect sitting.answer("survey F G C")
+    == "l2 l3 k3 k4 j4 j5 i5 i4 h4 g4 f4\nIt would cost £2,000 for 10 miles.\n"
+}
+
+test "a course that's only found from the far end is taken" {
+  var sitting = Session(game.generate(1), Company.all)
   expect sitting.answer("survey A E B D")
-    == "The surveyor reached Burslem, and found no way on to Dudley. Try naming more places.\n"
+    == "c6 c7 c8 d8 d9 e9 f9 f8 g8 h8 i8 j8 k8 k7 l7 l6 m6 n6 n5 n4 m4 l4 k4 j4 i4 h4 h3 h2 g2 g1 "
+      + "f1 e1 d1 c1 b1 b2 c2 d2 e2 e3 e4 e5 e6 e7 e8\nIt would cost £11,800 for 44 miles, 6 locks.\n"
+  expect sitting.answer("build A E B D") == "That costs £11,800, and you have £6,000.\n"
+}
+
+test "a company that can only afford the far end's course builds it" {
+  var sitting = Session(game.generate(1), Company.all)
+  expect sitting.answer("build A G B at 7")
+    == "Canal builds C1, Ashby - Goole - Burslem, at a toll of 7.\n"
+      + "  It costs £6,000 for 25 miles, 2 locks.\nThat leaves £0.\n"
+  expect sitting.answer("cash").lines()[1] == "Canal     £6,000     £0  £6,000      £0"
+}
+
+test "the two courses are compared at the builder's own prices, bridges and all" {
+  var sitting = Session(game.generate(5), Company.all)
+  _ = sitting.answer_all("build C B H at 9; done")
+  expect sitting.answer("survey C B A")
+    == "b6 b7 b8 c8 d8 e8 f8 f7 f6 f5 f4 f3 e3 d3 d2\nIt would cost £3,600 for 14 miles, 1 cutting.\n"
+  estimate = "£4,250 for 13 miles, 6 cuttings, 1 bridge"
+  expect sitting.answer("survey F G E")
+    == "l2 k2 j2 j3 j4 j5 j6 j7 j8 k8 k7 l7 m7 n7\nIt would cost {estimate}.\n"
+  expect sitting.answer("build F G E at 11")
+    == "Road builds R1, Frome - Goole - Elland, at a toll of 11.\n"
+      + "  It costs {estimate}.\nThat leaves £1,750.\n"
+  expect sitting.answer("done").contains("\nRoad      £6,000   £704  £4,250  £2,454\n")
+}
+
+test "build builds the course that survey shows, at the price shown" (seed: u64) {
+  var rng = random.new(seed)
+  duel = positions.draw(edit rng)
+  cash = duel.cash(duel.mover())
+  for _ in 0..5 {
+    var sitting = Session(duel, Company.all)
+    places = positions.draw_places(duel.network, edit rng).map(site => site_name(site)).join(" ")
+    shown = sitting.answer("survey {places}")
+    reply = sitting.answer("build {places}")
+    [course, estimate] = shown.lines() else {
+      expect reply == shown and sitting.duel == duel
+      continue
+    }
+
+    digits = estimate.words().list()[3].trim_prefix("£").replace(",", "")
+    price = digits.to_int() else panic("an estimate has a price")
+    if price > cash {
+      expect reply == "That costs {pounds(price)}, and you have {pounds(cash)}.\n"
+    } else {
+      expect sitting.duel.network.lines.last()?.course == fixtures.sites(course)
+      expect sitting.duel.cash(duel.mover()) == cash - price
+    }
+  }
 }
 
 test "a course that exists is never denied, and naming all its sites gets just that course" (
@@ -99,10 +181,10 @@ test "a course that exists is never denied, and naming all its sites gets just t
   }
 }
 
-test "help doesn't promise the cheapest line, since another order of the places may cost less" {
-  var sitting = Session(game.generate(5), Company.all)
-  expect sitting.answer("survey H G B").contains("£4,800")
-  expect sitting.answer("survey B G H").contains("£3,300")
+test "help doesn't promise the cheapest line, since naming one more place may cost less" {
+  var sitting = Session(game.generate(1), Company.all)
+  expect sitting.answer("survey F C G").contains("£5,100")
+  expect sitting.answer("survey F C g4 G").contains("£4,500")
   expect not sitting.answer("help").contains("cheapest line")
 }
 

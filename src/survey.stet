@@ -8,9 +8,23 @@ pub type Impasse =
   | no_course            // No free course runs through the places in that order.
   | cut_off(Site, Site)  // One might, if the earlier stretches took other ground.
 
+// Works from each end, and takes the cheaper course, or the first end's if they cost the same.
+// Either way, the course runs from the first place to the last. It still may not be the cheapest
+// there is.
+pub fn course_through(built: Network, builder: Company, places: [Site]) -> List<Site> {
+  require not places.is_empty()
+
+  backward: List<Site>? = one_way(built, builder, places.reversed()).reversed() catch _ { none }
+  forward = one_way(built, builder, places) catch impasse { return backward else fail impasse }
+  other = backward else return forward
+  is_cheaper =
+    built.works_for(builder, other).cost(builder) < built.works_for(builder, forward).cost(builder)
+  if is_cheaper { other } else { forward }
+}
+
 // Goes from each place to the next by the cheapest free ground that the course hasn't used yet. It
 // never goes back on a stretch, so the whole course may not be the cheapest.
-pub fn course_through(built: Network, builder: Company, places: [Site]) -> List<Site> {
+fn one_way(built: Network, builder: Company, places: [Site]) -> List<Site> {
   require not places.is_empty()
 
   if Set.of(places).size < places.size { fail Impasse.no_course }

@@ -1,6 +1,7 @@
 import random
 import ./fixtures { at, line, network_of, plain, sites }
 import ./network { Line }
+import ./positions
 
 test "a canal goes round a hill that a road goes over" {
   var hilly = plain()
@@ -36,5 +37,35 @@ test "a surveyed course can be built, and no detour is cheaper" (seed: u64, buil
     }
 
     built.add_line(Line { owner, course, toll: 1 })
+  }
+}
+
+test "either order of the places has one price, and it's the lower of the two ends'" (
+  seed: u64,
+  builder: Company,
+) {
+  var rng = random.new(seed)
+  built = positions.draw(edit rng).network
+  for _ in 0..5 {
+    places = positions.draw_places(built, edit rng)
+    var found = List<List<Site>>()
+    found.push(one_way(built, builder, places)) catch _ {}
+    found.push(one_way(built, builder, places.reversed()).reversed()) catch _ {}
+    cheapest = found.min_by(course => built.works_for(builder, course).cost(builder)) else {
+      expect course_through(built, builder, places) fails _
+      expect course_through(built, builder, places.reversed()) fails _
+      continue
+    }
+
+    course = course_through(built, builder, places)
+    expect course == cheapest
+    expect built.obstacle_to_line(course) is none
+    expect course.filter(site => places.has(site)) == places
+    expect course.first() == places.first() and course.last() == places.last()
+    expect built.works_for(builder, course_through(built, builder, places.reversed())).cost(builder)
+      == built.works_for(builder, course).cost(builder)
+
+    // One stretch is already the cheapest there is, so the far end has nothing to add.
+    if places.size == 2 { expect course == one_way(built, builder, places) }
   }
 }
