@@ -31,6 +31,8 @@ Worth, Fare and "lost by" are pounds a ton, and "won" is the tolls on the whole 
 - Cargo can change carriers at a wharf, for £5 a ton. Each town has one, and more can be built at bridges.
 - Cargo takes the route with the lowest fare, counting tolls and transfers. It stays home if that's more than its worth.
 
+**Courses.** `survey` and `build` go from each place that you name to the next by the cheapest free ground. They try that from both ends, and take the cheaper course, or the one from your first place if the two cost the same. Either way, the line runs from your first place to your last. It still may not be the cheapest there is, since one stretch can get in the way of another. Naming more places may help, and naming every site gets any course that's allowed.
+
 **Ties.** Of the routes with the lowest fare, cargo takes:
 1. the one with the fewest transfers, then
 2. the one with the fewest miles, then

@@ -8,7 +8,7 @@ import ./reports { pounds }
 
 pub fn command_list() -> Text {
   """
-    survey A c4 B   price a line by the cheapest way from each place to the next
+    survey A c4 B   price a line through these places, in this order
     build A B at 8  build that line, at this toll (or {default_toll}, if you leave it out)
     wharf c4        add a wharf at a bridge
     toll C1 12      set a line's toll, in pounds a ton for each mile
@@ -19,6 +19,9 @@ pub fn command_list() -> Text {
     accounts 2      see a round's shipments (or the last round's, with no number)
     map, cargo, lines, cash, rules, help, quit
     A place is a town's name or letter, or a site such as c4.
+    The surveyor takes the cheapest way from each place to the next. It tries that from
+    both ends, and keeps the cheaper course, or the one from your first place if they
+    cost the same. That still may not be the cheapest there is, so try naming more places.
 
     """
 }

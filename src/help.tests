@@ -22,3 +22,18 @@ test "the rules publish the steps of the tie rule, in order" {
       + "4. where they first part, the one that takes the older mile. "
       + "A line is built from its first place to its last, and any mile comes before a transfer."
 }
+
+test "help says how a course is chosen, and that it may not be the cheapest" {
+  expect command_list()
+    .words()
+    .list()
+    .join(" ")
+    .contains(
+      each(
+        "the cheapest way from each place to the next",
+        "from both ends, and keeps the cheaper course",
+        "the one from your first place if they cost the same",
+        "still may not be the cheapest there is",
+      )
+    )
+}
