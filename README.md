@@ -65,8 +65,14 @@ These hold for every map, network and set of tolls, whenever the code returns an
 - `done` is the only command that ends a turn, and play then stops at the next turn that's a person's. The commands that show something, and `survey`, leave the game as it is.
 - `undo` restores the game as it was when the current turn began.
 
+**Courses**
+- Naming the same places in reverse order never changes a line's price, or whether a course is found.
+- If the search from the first place finds a course, the one that's taken costs no more. The far end's is taken, turned round, exactly when it's the cheaper or the only one. If neither is found, the reason is the first place's.
+- `build` builds the course that the surveyor finds for the company whose turn it is, and charges that course's price.
+
 ## What's only tested
 - The amounts of the prices, the transfer fee and the capital.
-- The map and the trades that a seed gives, the surveyor, and reading commands.
+- The map and the trades that a seed gives, and reading commands.
+- The surveyor's search from one end: that it finds a course, and that the course passes the places in order. Also that `survey` shows the course and the price that `build` then uses.
 - All that's printed. Each shipment's fare, route, "won", "lost by" and "lost a tie" are compared with a model that tries every journey, on drawn networks. A script audits each company's printed accounts through a whole game.
 - The computer. Its moves go through the same rules as a person's, so each is checked as it's made, and the program would stop with a panic if one were refused. Tests have it answer positions that are built at random, and check its tolls and wharves there.

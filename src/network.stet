@@ -150,6 +150,37 @@ pub spec fn Network.price_of_line(self, builder: Company, course: [Site]) -> Int
     + course.count(site => is_new_crossing(self, builder, site)) * bridge_cost
 }
 
+proof fn levels_split(ground: Land, course: [Site], at: Size) {
+  require at < course.size
+  claim levels_changed(ground, course)
+    == levels_changed(ground, course[..at + 1]) + levels_changed(ground, course[at..])
+
+  if at < course.size - 1 {
+    levels_split(ground, course[..course.size - 1], at)
+    prove course[..course.size - 1][..at + 1] == course[..at + 1]
+    prove course[..course.size - 1][at..] == course[at..][..course.size - at - 1]
+  }
+}
+
+proof fn levels_ignore_direction(ground: Land, course: [Site]) {
+  claim levels_changed(ground, course.reversed()) == levels_changed(ground, course)
+
+  if course.size >= 2 {
+    levels_ignore_direction(ground, course[..course.size - 1])
+    levels_split(ground, course.reversed(), 1)
+    levels_split(ground, course, course.size - 2)
+    prove course.reversed()[1..] == course[..course.size - 1].reversed()
+  }
+}
+
+// A line costs the same from either end.
+pub proof fn price_ignores_direction(built: Network, builder: Company, course: [Site]) {
+  about built.price_of_line(builder, course.reversed())
+  claim built.price_of_line(builder, course.reversed()) == built.price_of_line(builder, course)
+
+  levels_ignore_direction(built.land, course)
+}
+
 // The price of the miles, locks, cuttings, bridges and added wharves that stand, whoever built
 // them.
 pub spec fn Network.price_above_ground(self) -> Int {

@@ -89,6 +89,16 @@ fn Session.obey(edit self, command: Command) -> Text {
   claim if command is :done { @duel.is_over() or @people.has(@duel.mover()) }
   claim has_no_persons_turn(old @people, turns_ended(old @duel) + 1, turns_ended(@duel))
 
+  // `build` builds the surveyor's course for the mover, and charges that course's price.
+  claim if command is :build(places, toll) and succeeds {
+    (before, owner) = (old @duel, (old @duel).mover())
+    if survey.course_through(before.network, owner, places) returns course {
+      @duel.network.lines == before.network.lines + [network.Line { owner, course, toll }]
+        and @duel.exact_cash(owner)
+          == before.exact_cash(owner) - before.network.price_of_line(owner, course)
+    }
+  }
+
   match command {
     :show(page) => @show(page)
     :accounts(round) => @accounts(round else @duel.accounts.size)

@@ -14,12 +14,44 @@ pub type Impasse =
 pub fn course_through(built: Network, builder: Company, places: [Site]) -> List<Site> {
   require not places.is_empty()
 
+  // Trying the far end never loses a course, or makes one dearer.
+  claim if one_way(built, builder, places) returns first {
+    succeeds and built.price_of_line(builder, result) <= built.price_of_line(builder, first)
+  }
+
+  // The far end's course is taken exactly when it's the cheaper, or the only one.
+  claim if one_way(built, builder, places.reversed()) returns back
+      and not (one_way(built, builder, places) returns first
+        and built.price_of_line(builder, first) <= built.price_of_line(builder, back)) {
+    succeeds and result == back.reversed()
+  } else if one_way(built, builder, places) fails impasse {
+    fails failure and failure == impasse
+  } else {
+    succeeds and result == one_way(built, builder, places)
+  }
+
   backward: List<Site>? = one_way(built, builder, places.reversed()).reversed() catch _ { none }
   forward = one_way(built, builder, places) catch impasse { return backward else fail impasse }
   other = backward else return forward
   is_cheaper =
     built.works_for(builder, other).cost(builder) < built.works_for(builder, forward).cost(builder)
   if is_cheaper { other } else { forward }
+}
+
+// Naming the places in reverse order never changes the price, or whether a course is found.
+pub proof fn either_order(built: Network, builder: Company, places: [Site]) {
+  require not places.is_empty()
+  claim if course_through(built, builder, places) returns there {
+    if course_through(built, builder, places.reversed()) returns back {
+      built.price_of_line(builder, back) == built.price_of_line(builder, there)
+    }
+  }
+
+  claim if course_through(built, builder, places) returns _ {
+    course_through(built, builder, places.reversed()) never fails
+  }
+
+  reversed_twice(places)
 }
 
 // Goes from each place to the next by the cheapest free ground that the course hasn't used yet. It
