@@ -168,7 +168,6 @@ proof fn levels_ignore_direction(ground: Land, course: [Site]) {
   if course.size >= 2 {
     levels_ignore_direction(ground, course[..course.size - 1])
     levels_split(ground, course.reversed(), 1)
-    levels_split(ground, course, course.size - 2)
     prove course.reversed()[1..] == course[..course.size - 1].reversed()
   }
 }

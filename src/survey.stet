@@ -50,8 +50,6 @@ pub proof fn either_order(built: Network, builder: Company, places: [Site]) {
   claim if course_through(built, builder, places) returns _ {
     course_through(built, builder, places.reversed()) never fails
   }
-
-  reversed_twice(places)
 }
 
 // Goes from each place to the next by the cheapest free ground that the course hasn't used yet. It
