@@ -14,6 +14,9 @@ None.
 8. Naming the same places in reverse order never changes a line's price, or whether a course is found.
 9. If working from the first place named finds a course, then a course is found, and it costs no more than that one.
 10. `build` builds exactly the course that `survey` shows, at the price shown.
+11. Advice comes true. If the move is made, and only what `advise` or `appraise` assumed follows, the accounts pay exactly its figures.
+12. No toll does better than the one that's called best. Of equally good tolls, the lowest is named.
+13. Asking for advice or an appraisal changes nothing in the game.
 
 ## Other rules
 - The "network duel" is between two transport networks, at one terminal.
@@ -32,6 +35,12 @@ None.
 - If neither course is found, the message is about the one from the first place named.
 - Whichever course is taken, the line runs from the first place named to the last. It's printed, listed and aged for the tie rule in that direction.
 - "Lost by" and "lost a tie" compare the fare with the loser's cheapest route over its own lines alone. A smaller cut may win it part of a mixed route.
+- `advise` has a row for each toll at which a pound more would make a shipment change its route or stay home, and one for 999. A shipment is listed under "Then loses" whenever its route changes, even if it still pays the company something, so it may be in several rows.
+- The reply that `advise` assumes may be any toll from 0 to 999, on any one of the rival's lines. It's assumed whoever runs the rival, though the computer may really change several tolls, or build.
+- If `advise` names both an unknown line and a rival's, the message is about the unknown one. `all` can't be mixed with names of lines.
+- `appraise` counts the current round in full, and starts from all that's been built and posted so far in this turn.
+- Works whose value is below their cost don't "pay for themselves", even if the running sum reaches the cost in some round and then falls back.
+- `advise` and `appraise` each answer within five seconds, at any turn of an ordinary game.
 - The map doesn't show a crag's level, though locks and cuttings there are charged. `survey` counts them.
 - `undo` goes back to the start of the current turn, and no further.
 - The end of the input is the same as `quit`. Games aren't saved.
