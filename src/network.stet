@@ -272,3 +272,10 @@ pub fn Network.add_wharf(edit self, site: Site) {
 }
 
 pub fn Network.set_toll(edit self, id: LineId, toll: Toll) { @lines[id].toll = toll }
+
+// The network as it would be with one toll on all these lines.
+pub fn Network.with_toll(self, ids: [LineId], toll: Toll) -> Network {
+  var priced = copy self
+  for id in ids { priced.set_toll(id, toll) }
+  priced
+}

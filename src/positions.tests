@@ -63,3 +63,47 @@ pub fn draw_places(built: Network, edit rng: Rng) -> List<Site> {
 
   places
 }
+
+// The start of any turn, with short lines crowded among four towns. Routes have many rivals there,
+// and ties are common. No cargo is worth more than `crowded_worth`.
+pub fn draw_crowded(edit rng: Rng) -> Game {
+  towns: [land.Town; 4] = [:ashby, :burslem, :elland, :frome]
+  var trades = List<Trade>()
+  for _ in 0..4 {
+    ends = rng.sample(towns, 2)
+    worth = u16(rng.between(5, crowded_worth))
+    trades.push(Trade { from: ends[0], to: ends[1], tons: u32(rng.between(1, 3)), worth })
+  }
+
+  var duel = Game(plain(), trades)
+  for _ in 0..rng.between(2, 2 * game.rounds - 1) {
+    for _ in 0..8 {
+      duel.play(draw_crowded_move(duel, edit rng)) catch _ {}
+    }
+
+    duel.end_turn()
+  }
+
+  duel
+}
+
+pub const crowded_worth = 20
+
+fn draw_crowded_move(duel: Game, edit rng: Rng) -> Move {
+  if rng.chance(0.1) and rng.choice(duel.network.bridges) is some(site) { return :wharf(site) }
+  :line(draw_crowded_course(edit rng), [0, 1, 2, 5][rng.below(4)])
+}
+
+pub fn draw_crowded_course(edit rng: Rng) -> List<Site> {
+  var course: List<Site> = [land.site_at(rng.between(1, 3), rng.between(1, 3))]
+  for i in 0..rng.between(1, 4) {
+    onward = land.neighbors(course[i]).filter(site => not course.has(site) and is_crowded(site))
+    course.push(rng.choice(onward) else break)
+  }
+
+  course
+}
+
+fn is_crowded(site: Site) -> Bool {
+  1 <= site % land.columns <= 3 and 1 <= site / land.columns <= 3
+}

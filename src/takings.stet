@@ -1,0 +1,48 @@
+// What one shipment would pay each company, whatever the toll on some lines.
+import ./bands { Band }
+import ./company { Company }
+import ./freight { Trade }
+import ./network { LineId, Network, Toll }
+import ./routes { Leg }
+
+// Some of one company's lines, which are to be tried at every toll, the same on all.
+pub data Trial { built: Network, favored: Company, company: Company, lines: List<LineId> }
+
+// What a company takes from a shipment. Each ton pays `fixed` on the lines whose tolls stay, and
+// travels `miles` on those that are being tried.
+pub data Share { tons: u32, fixed: Int, miles: Int }
+
+pub fn Share.at(self, toll: Toll) -> Int { @tons * (@fixed + @miles * toll) }
+
+// A higher toll only ever sends cargo to a route with fewer miles on the lines that charge it, or
+// keeps it home. So its takings change exactly where its route does, and never change back.
+pub data Takings { own: Share, rival: Share }
+
+pub fn Trial.by_toll(self, trade: Trade) -> List<Band<Takings>> {
+  bands.find(toll => @takings(@built.with_toll(@lines, toll), trade))
+}
+
+fn Trial.takings(self, priced: Network, trade: Trade) -> Takings {
+  route = route_taken(priced, trade, @favored)
+  Takings {
+    own: share(trade, route, @company, @lines),
+    rival: share(trade, route, @company.rival(), []),
+  }
+}
+
+// It's empty if the cargo stays home.
+fn route_taken(priced: Network, trade: Trade, favored: Company) -> List<Leg> {
+  :carried(route) = freight.ship_all(priced, [trade], favored)[0].outcome else return []
+  route
+}
+
+fn share(trade: Trade, route: [Leg], company: Company, tried: [LineId]) -> Share {
+  var fixed = 0, miles = 0
+  for leg in route {
+    if leg.line is some(id) and leg.from.carrier == company {
+      if tried.has(id) { miles += 1 } else { fixed += leg.price }
+    }
+  }
+
+  Share { tons: trade.tons, fixed, miles }
+}
