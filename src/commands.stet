@@ -15,6 +15,8 @@ pub type Command =
   | wharf(Site)
   | toll(LineId, Toll)
   | toll_all(Toll)
+  | advise(lines: List<LineId>)
+  | advise_all
   | undo
   | done
   | quit
@@ -26,6 +28,7 @@ pub table Mistake | message: Str {
   unknown_line    | "There's no such line. Type lines to see them."
   bad_toll        | "A toll is a whole number of pounds, from 0 to 999."
   toll_usage      | "Name a line and a toll, as in: toll C1 12"
+  advise_usage    | "Name your lines, as in: advise C1"
   wharf_usage     | "Name one bridge, as in: wharf c4"
   bad_round       | "Name a round by its number, as in: accounts 2"
 }
@@ -48,6 +51,9 @@ pub fn parse(built: Network, typed: Str) -> Command {
     ["toll", "all", toll] => :toll_all(parse_toll(toll))
     ["toll", line, toll] => :toll(parse_line(built, line), parse_toll(toll))
     ["toll", ..] => fail Mistake.toll_usage
+    ["advise"] => fail Mistake.advise_usage
+    ["advise", "all"] => :advise_all
+    ["advise", ..] => :advise(Set.of(words[1..]).map(word => parse_line(built, word)))
     [word] => :show(Page.from_name(word) else fail Mistake.unknown_command)
     else => fail Mistake.unknown_command
   }

@@ -11,12 +11,15 @@ expect typed("survey a1 o9") == :survey(sites("a1 o9"))
 expect typed("wharf C2") == :wharf(at("c2"))
 expect typed("toll r1 999") == :toll(1, 999)
 expect typed("toll all 3") == :toll_all(3)
+expect typed("ADVISE r1 c1 R1") == :advise([1, 0])
+expect typed("advise all") == :advise_all
 expect typed("accounts 2") == :accounts(2)
 
 expect typed(each("dig", "map now", "é")) fails :unknown_command
 expect typed(each("build", "build a", "build at 5", "build a at 5")) fails :too_few_places
 expect typed(each("build a z", "build a p1", "build a b at", "wharf ashbyx")) fails :unknown_place
-expect typed("toll c2 5") fails :unknown_line
+expect typed(each("toll c2 5", "advise c2", "advise c1 all", "advise r1 5")) fails :unknown_line
+expect typed("advise") fails :advise_usage
 expect typed("toll c1") fails :toll_usage
 expect typed("wharf") fails :wharf_usage
 expect typed("accounts last") fails :bad_round

@@ -1,5 +1,6 @@
 // The tables and sentences that tell the players how things stand.
 import unicode
+import ./advice { Advice }
 import ./company { Company }
 import ./freight { Shipment, Trade }
 import ./game { Game }
@@ -112,6 +113,19 @@ pub fn estimate(built: Network, builder: Company, course: [Site]) -> Text {
   }
 
   "{pounds(works.cost(builder))} for {items.join(", ")}"
+}
+
+pub fn toll_advice(company: Company, advised: Advice) -> Text {
+  var rows: List<List<Text>> = [["Up to", "Canal", "Road", "Then loses"]]
+  for row in advised.rows {
+    incomes = Company.all.map(payee => pounds(if payee == company { row.own } else { row.rival }))
+    lost = row.lost.map(trade => "{trade.from.initial()}-{trade.to.initial()}")
+    rows.push(["{row.up_to}"] + incomes + [if lost.is_empty() { "-" } else { lost.join(" ") }])
+  }
+
+  unicode.format_table(rows, [:right, :right, :right])
+    + "A toll of {advised.best.toll} is best, and earns {pounds(advised.best.earnings)}. "
+    + "You now earn {pounds(advised.earned_now)}.\n"
 }
 
 pub fn standings(duel: Game) -> Text {

@@ -1,4 +1,5 @@
 // The conversation: takes each line that's typed, and returns the lines to print.
+import ./advice
 import ./commands { Command, Mistake, Page }
 import ./company { Company }
 import ./computer
@@ -6,7 +7,7 @@ import ./game { Game, Move, Refusal }
 import ./help
 import ./land { Land, Site, site_name }
 import ./map
-import ./network { Obstacle }
+import ./network { LineId, Obstacle }
 import ./reports { pounds }
 import ./survey { Impasse }
 
@@ -83,7 +84,9 @@ fn Session.obey(edit self, command: Command) -> Text {
 
   // Only `done` ends a turn, and looking at the game never changes it.
   claim (turns_ended(@duel) > turns_ended(old @duel)) == (command is :done)
-  claim if command is :show(_) | :accounts(_) | :survey(_) | :quit { identical(@duel, old @duel) }
+  claim if command is :show(_) | :accounts(_) | :survey(_) | :advise(_) | :advise_all | :quit {
+    identical(@duel, old @duel)
+  }
 
   // After `done`, play stops at the next turn that's a person's, or at the end of the duel.
   claim if command is :done { @duel.is_over() or @people.has(@duel.mover()) }
@@ -110,11 +113,9 @@ fn Session.obey(edit self, command: Command) -> Text {
     :build(places, toll) => @play(:line(@course_through(places), toll)) + @cash_left()
     :wharf(site) => @play(:wharf(site)) + @cash_left()
     :toll(id, toll) => @play(:toll(id, toll))
-    :toll_all(toll) => {
-      own = @duel.network.lines_of(@duel.mover())
-      if own.is_empty() { fail Snag.no_lines }
-      own.map(id => @play(:toll(id, toll))).join("")
-    }
+    :toll_all(toll) => @own_lines().map(id => @play(:toll(id, toll))).join("")
+    :advise(lines) => @advise(lines)
+    :advise_all => @advise(@own_lines())
     :undo => {
       @duel = @turn_start
       "Your turn starts again.\n"
@@ -143,6 +144,17 @@ fn Session.show(self, page: Page) -> Text {
 fn Session.accounts(self, round: Int) -> Text {
   if round < 1 or round > @printed_accounts.size { fail Snag.no_accounts }
   @printed_accounts[round - 1]
+}
+
+fn Session.own_lines(self) -> List<LineId> {
+  own = @duel.network.lines_of(@duel.mover())
+  if own.is_empty() { fail Snag.no_lines }
+  own
+}
+
+fn Session.advise(self, lines: [LineId]) -> Text {
+  if lines.any(id => @duel.network.lines[id].owner != @duel.mover()) { fail Refusal.not_your_line }
+  reports.toll_advice(@duel.mover(), advice.advise(@duel, lines))
 }
 
 fn Session.course_through(self, places: [Site]) -> List<Site> {

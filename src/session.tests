@@ -188,6 +188,67 @@ test "help doesn't promise the cheapest line, since naming one more place may co
   expect not sitting.answer("help").contains("cheapest line")
 }
 
+// Asks a question, which has to leave the whole session as it was.
+fn Session.ask(edit self, typed: Str) -> List<Text> {
+  before = copy self
+  reply = @answer(typed)
+  expect self == before
+  reply.lines().map(line => Text(line))
+}
+
+fn two_people(seed: u64, script: Str) -> Session {
+  var sitting = Session(game.generate(seed), Company.all)
+  _ = sitting.answer_all(script)
+  sitting
+}
+
+test "the company with the last word is advised on each toll that would move some cargo" {
+  var sitting = two_people(1, "build G E H at 14; done; build B G H at 13")
+  expect sitting.ask("advise R1") == [
+    "Up to   Canal    Road  Then loses",
+    "    5    £336  £1,015  E-G",
+    "   13    £588  £2,093  G-H",
+    "   14  £1,078  £1,764  B-H",
+    "  999  £1,078      £0  -",
+    "A toll of 13 is best, and earns £2,093. You now earn £2,093.",
+  ]
+  expect sitting.ask("advise R1 C1") == ["That line is your rival's."]
+
+  _ = sitting.answer_all("done; toll R1 16; done")
+  expect sitting.ask("advise C1") == [
+    "Up to   Canal    Road  Then loses",
+    "   10  £1,260  £1,232  B-H",
+    "   14  £1,078      £0  E-G",
+    "   15    £705      £0  G-H",
+    "   18    £216      £0  H-E",
+    "  999      £0      £0  -",
+    "A toll of 10 is best, and earns £1,260. You now earn £1,078.",
+  ]
+  expect sitting.answer_all("toll C1 10; done").contains("\nTolls: Canal £1,260, Road £1,232.")
+}
+
+test "a shipment that changes its route twice is in two rows" {
+  var sitting = two_people(2, "build E D C at 9; done; build A C at 12; wharf d4")
+  expect sitting.ask("advise R1") == [
+    "Up to   Canal  Road  Then loses",
+    "    9    £891  £702  A-C",
+    "   12    £891  £288  E-C",
+    "  999  £1,215    £0  -",
+    "A toll of 9 is best, and earns £702. You now earn £288.",
+  ]
+
+  _ = sitting.answer_all("done; done")
+  expect sitting.ask("advise C1") == [
+    "Up to   Canal  Road  Then loses",
+    "    4    £756  £216  A-C",
+    "    8  £1,080    £0  E-C",
+    "   13  £1,287  £288  E-C",
+    "   17    £459    £0  C-D",
+    "  999      £0    £0  -",
+    "A toll of 13 is best, and earns £1,287. You now earn £891.",
+  ]
+}
+
 test "old accounts don't change with the tolls" {
   var sitting = coal_session()
   _ = sitting.answer_all("build A B; done; build A B; done")
@@ -233,6 +294,10 @@ test "a refusal or a survey explains itself, and changes nothing" {
     ("build A C A", "No free course runs through those places without touching itself."),
     ("toll C1 0", "That line is your rival's."),
     ("toll all 0", "You have no lines yet."),
+    ("advise", "Name your lines, as in: advise C1"),
+    ("advise C1", "That line is your rival's."),
+    ("advise R1", "There's no such line. Type lines to see them."),
+    ("advise all", "You have no lines yet."),
     ("wharf c2", "A wharf needs a bridge, and there's none at c2."),
     ("accounts", "That round hasn't been played."),
     ("accounts -9223372036854775808", "That round hasn't been played."),
@@ -244,7 +309,7 @@ test "a refusal or a survey explains itself, and changes nothing" {
 const phrases = [
   "done", "done", "done", "undo", "forecast", "map", "lines", "cargo", "cash", "rules", "help",
   "accounts", "build A B", "build c1 c3 at 0", "build A E F B at 3", "wharf c2", "toll all 7",
-  "toll C1 999",
+  "toll C1 999", "advise all", "advise C1",
 ]
 
 test "whatever is typed, the answer is whole lines" (script: List<(u8, Text?)>) {
