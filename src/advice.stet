@@ -7,37 +7,88 @@ import ./takings { Takings, Trial }
 
 pub data Choice { toll: Toll, earnings: Int }
 
-// Both companies' incomes at a toll, and the trades that a pound more would move.
-pub data Row { up_to: Toll, own: Int, rival: Int, lost: List<Trade> }
+pub data Incomes { own: Int, rival: Int }
 
-pub data Advice { rows: List<Row>, best: Choice, earned_now: Int }
+// The incomes at a toll, and the trades that a pound more would move.
+pub data Row { up_to: Toll, incomes: Incomes, lost: List<Trade> }
+
+// Only the leader has a reply to fear, and so a best toll after it.
+pub data Advice { rows: List<Row>, best: Choice, earned_now: Int, after_reply: Choice? }
 
 // The lines are the mover's own.
 pub fn advise(duel: Game, lines: [LineId]) -> Advice {
   trial = Trial { built: duel.network, favored: duel.leader(), company: duel.mover(), lines }
   trades = duel.trades_in(duel.round())
   table = trades.map(trade => trial.by_toll(trade))
-  every_row = List.filled_by(max_toll + 1, toll => row_at(trades, table, toll))
+  incomes = List.filled_by(max_toll + 1, toll => incomes_at(table, toll))
   Advice {
-    rows: every_row.filter(row => not row.lost.is_empty() or row.up_to == max_toll),
-    best: best_of(every_row.map(row => row.own)),
+    rows: rows_of(trades, table, incomes),
+    best: best_for_owner(incomes),
     earned_now: freight.income(duel.forecast(), duel.mover()),
+    after_reply: if duel.is_leaders_turn {
+      best_for_owner(after_replies(trial, trades, incomes))
+    } else {
+      none
+    },
   }
 }
 
-fn row_at(trades: [Trade], table: [List<Band<Takings>>], toll: Toll) -> Row {
-  var row = Row { up_to: toll, own: 0, rival: 0, lost: [] }
-  for position, found in table {
-    paid = bands.value_at(found, toll)
-    row.own += paid.own.at(toll)
-    row.rival += paid.rival.at(0)
-    if toll < max_toll and bands.value_at(found, toll + 1) != paid {
-      row.lost.push(trades[position])
+fn incomes_at(table: [List<Band<Takings>>], toll: Toll) -> Incomes {
+  Incomes {
+    own: table.sum(found => bands.value_at(found, toll).own.at(toll)),
+    rival: table.sum(found => bands.value_at(found, toll).rival.at(0)),
+  }
+}
+
+fn rows_of(trades: [Trade], table: [List<Band<Takings>>], incomes: [Incomes]) -> List<Row> {
+  var rows = List<Row>()
+  for toll in 0..max_toll {
+    var lost = List<Trade>()
+    for position, found in table {
+      if found.any(band => band.up_to == toll) { lost.push(trades[position]) }
+    }
+
+    if not lost.is_empty() { rows.push(Row { up_to: toll, incomes: incomes[toll], lost }) }
+  }
+
+  rows + [Row { up_to: max_toll, incomes: incomes[max_toll], lost: [] }]
+}
+
+// Takes the incomes at each toll, and returns them as they'd be once the rival had replied.
+fn after_replies(trial: Trial, trades: [Trade], take incomes: List<Incomes>) -> List<Incomes> {
+  for id in trial.built.lines_of(trial.company.rival()) {
+    table = trades.map(trade => trial.by_toll_and_reply(trade, id))
+    for toll in 0..=max_toll {
+      by_reply = table.map(found => copy bands.value_at(found, toll))
+      incomes[toll] = best_reply(by_reply, toll, incomes[toll])
     }
   }
 
-  row
+  incomes
 }
+
+// The rival can raise its toll to the top of a band without moving any cargo. That costs it nothing
+// and leaves the leader's income alone, so only those tolls need trying.
+fn best_reply(by_reply: [List<Band<Takings>>], toll: Toll, so_far: Incomes) -> Incomes {
+  var best = so_far
+  for reply in by_reply.flat_map(found => found.map(band => band.up_to)) {
+    incomes = Incomes {
+      own: by_reply.sum(found => bands.value_at(found, reply).own.at(toll)),
+      rival: by_reply.sum(found => bands.value_at(found, reply).rival.at(reply)),
+    }
+
+    if is_better_reply(incomes, best) { best = incomes }
+  }
+
+  best
+}
+
+// Of equally good replies, the rival makes the one that's worst for the leader.
+fn is_better_reply(a: Incomes, b: Incomes) -> Bool {
+  a.rival > b.rival or (a.rival == b.rival and a.own < b.own)
+}
+
+fn best_for_owner(incomes: [Incomes]) -> Choice { best_of(incomes.map(both => both.own)) }
 
 // Takes the earnings at each toll. Of equally good tolls, the lowest is the best.
 pub fn best_of(earnings: [Int]) -> Choice {

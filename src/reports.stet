@@ -118,14 +118,19 @@ pub fn estimate(built: Network, builder: Company, course: [Site]) -> Text {
 pub fn toll_advice(company: Company, advised: Advice) -> Text {
   var rows: List<List<Text>> = [["Up to", "Canal", "Road", "Then loses"]]
   for row in advised.rows {
-    incomes = Company.all.map(payee => pounds(if payee == company { row.own } else { row.rival }))
+    incomes = Company.all.map(
+      payee => pounds(if payee == company { row.incomes.own } else { row.incomes.rival })
+    )
     lost = row.lost.map(trade => "{trade.from.initial()}-{trade.to.initial()}")
     rows.push(["{row.up_to}"] + incomes + [if lost.is_empty() { "-" } else { lost.join(" ") }])
   }
 
-  unicode.format_table(rows, [:right, :right, :right])
+  page = unicode.format_table(rows, [:right, :right, :right])
     + "A toll of {advised.best.toll} is best, and earns {pounds(advised.best.earnings)}. "
     + "You now earn {pounds(advised.earned_now)}.\n"
+  guarded = advised.after_reply else return page
+  "{page}If {company.rival().title} then changes one toll, "
+    + "{guarded.toll} is best, and earns {pounds(guarded.earnings)}.\n"
 }
 
 pub fn standings(duel: Game) -> Text {

@@ -249,6 +249,89 @@ test "a shipment that changes its route twice is in two rows" {
   ]
 }
 
+test "the leader is also advised on the rival's best reply, and that comes true" {
+  var sitting = two_people(1, "build G E H at 14")
+  expect sitting.ask("advise C1") == [
+    "Up to   Canal  Road  Then loses",
+    "   14  £1,078    £0  E-G",
+    "   15    £705    £0  G-H",
+    "   18    £216    £0  H-E",
+    "  999      £0    £0  -",
+    "A toll of 14 is best, and earns £1,078. You now earn £1,078.",
+    "If Road then changes one toll, 14 is best, and earns £1,078.",
+  ]
+
+  _ = sitting.answer_all("done; build B G H at 13; done")
+  expect sitting.ask("advise R1") == [
+    "Up to   Canal    Road  Then loses",
+    "    5    £336  £1,015  E-G",
+    "   14    £588  £2,254  G-H B-H",
+    "  999  £1,078      £0  -",
+    "A toll of 14 is best, and earns £2,254. You now earn £2,093.",
+    "If Canal then changes one toll, 16 is best, and earns £1,232.",
+  ]
+  expect sitting.answer_all("toll R1 16; done; toll C1 10; done").contains(", Road £1,232.")
+}
+
+test "the leader may do better after the reply than before it" {
+  var sitting = two_people(2, "build E D C at 9; done; build A C at 12; wharf d4; done; done; done")
+  expect sitting.ask("advise all") == [
+    "Up to   Canal  Road  Then loses",
+    "    4    £900  £216  A-C",
+    "    8  £1,368    £0  E-C",
+    "   13  £1,755  £288  E-C",
+    "   15    £945    £0  E-G",
+    "   17    £459    £0  C-D",
+    "  999      £0    £0  -",
+    "A toll of 13 is best, and earns £1,755. You now earn £1,215.",
+    "If Road then changes one toll, 15 is best, and earns £2,025.",
+  ]
+}
+
+test "several lines are tried at one toll, and a line that's named twice counts once" {
+  var sitting = two_people(10, "build A B at 6; done; build H B at 14; done; build E C at 10")
+  expect sitting.ask(each("advise R1", "advise R1 R1")) == [
+    "Up to  Canal    Road  Then loses",
+    "    7   £288  £2,378  B-C",
+    "   11   £288  £2,716  H-A",
+    "   12   £144  £2,358  E-B",
+    "   15   £144  £1,230  H-B",
+    "  999   £144    £390  -",
+    "A toll of 11 is best, and earns £2,716. You now earn £1,174.",
+    "If Canal then changes one toll, 9 is best, and earns £2,424.",
+  ]
+  expect sitting.ask("advise R2") == [
+    "Up to  Canal    Road  Then loses",
+    "    0   £144  £1,708  B-C",
+    "    8   £144  £2,344  E-B",
+    "   12   £144  £1,252  E-C",
+    "  999   £144    £784  -",
+    "A toll of 8 is best, and earns £2,344. You now earn £1,174.",
+    "If Canal then changes one toll, 8 is best, and earns £2,344.",
+  ]
+  expect sitting.ask(each("advise all", "ADVISE r2 r1 r2")) == [
+    "Up to  Canal    Road  Then loses",
+    "    8   £288  £2,296  B-C",
+    "   10   £288  £2,570  E-B",
+    "   11   £288  £1,507  H-A",
+    "   12   £144  £1,140  E-C",
+    "   15   £144    £840  H-B",
+    "  999   £144      £0  -",
+    "A toll of 10 is best, and earns £2,570. You now earn £1,174.",
+    "If Canal then changes one toll, 9 is best, and earns £2,313.",
+  ]
+}
+
+test "a line that no cargo wants has one row, and its best toll is the lowest" {
+  var sitting = two_people(1, "build A D at 5")
+  expect sitting.ask("advise C1") == [
+    "Up to  Canal  Road  Then loses",
+    "  999     £0    £0  -",
+    "A toll of 0 is best, and earns £0. You now earn £0.",
+    "If Road then changes one toll, 0 is best, and earns £0.",
+  ]
+}
+
 test "old accounts don't change with the tolls" {
   var sitting = coal_session()
   _ = sitting.answer_all("build A B; done; build A B; done")

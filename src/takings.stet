@@ -19,14 +19,24 @@ pub fn Share.at(self, toll: Toll) -> Int { @tons * (@fixed + @miles * toll) }
 pub data Takings { own: Share, rival: Share }
 
 pub fn Trial.by_toll(self, trade: Trade) -> List<Band<Takings>> {
-  bands.find(toll => @takings(@built.with_toll(@lines, toll), trade))
+  bands.find(toll => @takings(trade, toll, [], 0))
 }
 
-fn Trial.takings(self, priced: Network, trade: Trade) -> Takings {
+// For each toll on the trial's lines, the takings at each toll on one of the rival's.
+pub fn Trial.by_toll_and_reply(
+  self,
+  trade: Trade,
+  rival_line: LineId,
+) -> List<Band<List<Band<Takings>>>> {
+  bands.find(toll => bands.find(reply => @takings(trade, toll, [rival_line], reply)))
+}
+
+fn Trial.takings(self, trade: Trade, toll: Toll, rival_lines: [LineId], reply: Toll) -> Takings {
+  priced = @built.with_toll(@lines, toll).with_toll(rival_lines, reply)
   route = route_taken(priced, trade, @favored)
   Takings {
     own: share(trade, route, @company, @lines),
-    rival: share(trade, route, @company.rival(), []),
+    rival: share(trade, route, @company.rival(), rival_lines),
   }
 }
 
