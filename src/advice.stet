@@ -33,7 +33,7 @@ pub fn advise(duel: Game, lines: [LineId]) -> Advice {
   }
 }
 
-fn incomes_at(table: [List<Band<Takings>>], toll: Toll) -> Incomes {
+pub fn incomes_at(table: [List<Band<Takings>>], toll: Toll) -> Incomes {
   Incomes {
     own: table.sum(found => bands.value_at(found, toll).own.at(toll)),
     rival: table.sum(found => bands.value_at(found, toll).rival.at(0)),

@@ -110,9 +110,11 @@ pub fn Game.is_over(self) -> Bool {
 }
 
 // The leader moves first, and so can be undercut. In return it wins dead heats.
-pub fn Game.leader(self) -> Company {
-  if @round() % 2 == 1 { :canal } else { :road }
+pub fn leader_in(round: Int) -> Company {
+  if round % 2 == 1 { :canal } else { :road }
 }
+
+pub fn Game.leader(self) -> Company { leader_in(@round()) }
 
 pub fn Game.mover(self) -> Company {
   claim (result == leader_of(@accounts.size + 1)) == @is_leaders_turn
