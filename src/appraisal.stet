@@ -20,7 +20,7 @@ pub fn of_line(duel: Game, course: [Site]) -> Appraisal {
   // The income without the line is the same at every toll, so it has no part in choosing one.
   var earnings = List.filled(max_toll + 1, 0)
   for round in duel.round()..=game.rounds {
-    trial = Trial { built, favored: game.leader_in(round), company, lines }
+    trial = Trial { built: copy built, favored: game.leader_in(round), company, lines: copy lines }
     table = duel.trades_in(round).map(trade => trial.by_toll(trade))
     for toll in 0..=max_toll { earnings[toll] += advice.incomes_at(table, toll).own }
   }

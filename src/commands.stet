@@ -17,6 +17,8 @@ pub type Command =
   | toll_all(Toll)
   | advise(lines: List<LineId>)
   | advise_all
+  | appraise_line(places: List<Site>)
+  | appraise_wharf(Site)
   | undo
   | done
   | quit
@@ -54,6 +56,9 @@ pub fn parse(built: Network, typed: Str) -> Command {
     ["advise"] => fail Mistake.advise_usage
     ["advise", "all"] => :advise_all
     ["advise", ..] => :advise(Set.of(words[1..]).map(word => parse_line(built, word)))
+    ["appraise", "wharf", place] => :appraise_wharf(parse_place(built, place))
+    ["appraise", "wharf", ..] => fail Mistake.wharf_usage
+    ["appraise", ..] => :appraise_line(parse_places(built, words[1..]))
     [word] => :show(Page.from_name(word) else fail Mistake.unknown_command)
     else => fail Mistake.unknown_command
   }

@@ -1,6 +1,7 @@
 // The tables and sentences that tell the players how things stand.
 import unicode
 import ./advice { Advice }
+import ./appraisal { Appraisal }
 import ./company { Company }
 import ./freight { Shipment, Trade }
 import ./game { Game }
@@ -131,6 +132,22 @@ pub fn toll_advice(company: Company, advised: Advice) -> Text {
   guarded = advised.after_reply else return page
   "{page}If {company.rival().title} then changes one toll, "
     + "{guarded.toll} is best, and earns {pounds(guarded.earnings)}.\n"
+}
+
+pub fn valuation(works: Appraisal) -> Text {
+  if works.value == 0 { return "It would add nothing.\n" }
+  if works.value < 0 {
+    return "It would lose {pounds(-works.value)} by round {game.rounds}.\n"
+  }
+
+  subject: Text = if works.toll is some(toll) { "At a toll of {toll} it" } else { "It" }
+  payback: Text = if works.payback is some(round) {
+    "pay for itself in round {round}"
+  } else {
+    "not pay for itself"
+  }
+
+  "{subject} would add {pounds(works.value)} by round {game.rounds}, and {payback}.\n"
 }
 
 pub fn standings(duel: Game) -> Text {

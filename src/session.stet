@@ -1,5 +1,6 @@
 // The conversation: takes each line that's typed, and returns the lines to print.
 import ./advice
+import ./appraisal
 import ./commands { Command, Mistake, Page }
 import ./company { Company }
 import ./computer
@@ -84,8 +85,9 @@ fn Session.obey(edit self, command: Command) -> Text {
 
   // Only `done` ends a turn, and looking at the game never changes it.
   claim (turns_ended(@duel) > turns_ended(old @duel)) == (command is :done)
-  claim if command is :show(_) | :accounts(_) | :survey(_) | :advise(_) | :advise_all | :quit {
-    identical(@duel, old @duel)
+  claim if command is :show(_) | :accounts(_) | :survey(_) | :quit { identical(@duel, old @duel) }
+  claim if command is :advise(_) | :advise_all | :appraise_line(_) | :appraise_wharf(_) {
+    identical(self, old self)
   }
 
   // After `done`, play stops at the next turn that's a person's, or at the end of the duel.
@@ -105,17 +107,19 @@ fn Session.obey(edit self, command: Command) -> Text {
   match command {
     :show(page) => @show(page)
     :accounts(round) => @accounts(round else @duel.accounts.size)
-    :survey(places) => {
-      course = @course_through(places)
-      "{course.map(site => site_name(site)).join(" ")}\n"
-        + "It would cost {reports.estimate(@duel.network, @duel.mover(), course)}.\n"
-    }
+    :survey(places) => @describe(@course_through(places))
     :build(places, toll) => @play(:line(@course_through(places), toll)) + @cash_left()
     :wharf(site) => @play(:wharf(site)) + @cash_left()
     :toll(id, toll) => @play(:toll(id, toll))
     :toll_all(toll) => @own_lines().map(id => @play(:toll(id, toll))).join("")
     :advise(lines) => @advise(lines)
     :advise_all => @advise(@own_lines())
+    :appraise_line(places) => {
+      course = @course_through(places)
+      @describe(course) + reports.valuation(appraisal.of_line(@duel, course))
+    }
+    :appraise_wharf(site) => "It would cost {pounds(network.wharf_cost)}.\n"
+      + reports.valuation(appraisal.of_wharf(@duel, site))
     :undo => {
       @duel = @turn_start
       "Your turn starts again.\n"
@@ -159,6 +163,11 @@ fn Session.advise(self, lines: [LineId]) -> Text {
 
 fn Session.course_through(self, places: [Site]) -> List<Site> {
   survey.course_through(@duel.network, @duel.mover(), places)
+}
+
+fn Session.describe(self, course: [Site]) -> Text {
+  "{course.map(site => site_name(site)).join(" ")}\n"
+    + "It would cost {reports.estimate(@duel.network, @duel.mover(), course)}.\n"
 }
 
 fn Session.cash_left(self) -> Text { "That leaves {pounds(@duel.cash(@duel.mover()))}.\n" }

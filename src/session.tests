@@ -332,6 +332,109 @@ test "a line that no cargo wants has one row, and its best toll is the lowest" {
   ]
 }
 
+test "a line is surveyed and valued" {
+  var sitting = two_people(1, "")
+  expect sitting.ask("appraise Goole Elland Hythe") == [
+    "j5 k5 l5 m5 m6 n6 n7 n8",
+    "It would cost £2,400 for 7 miles, 2 locks.",
+    "At a toll of 14 it would add £10,780 by round 10, and pay for itself in round 3.",
+  ]
+  expect sitting.ask("appraise B D")[2]
+    == "At a toll of 11 it would add £5,940 by round 10, and pay for itself in round 5."
+  expect sitting.ask("appraise A D")[2]
+    == "At a toll of 17 it would add £1,224 by round 10, and not pay for itself."
+  expect sitting.ask("appraise a9 b9")
+    == ["a9 b9", "It would cost £200 for 1 mile.", "It would add nothing."]
+
+  expect sitting.answer_all("build G E H at 14" + "; done".repeat(20))
+    .contains("\nCanal     £6,000  £10,780  £2,400  £14,380\n")
+}
+
+test "a line is valued though the company has built this turn, and can't pay" {
+  var sitting = two_people(1, "build G E H at 14")
+  expect sitting.ask(each("appraise B H", "appraise H B"))[1..] == [
+    "It would cost £4,600 for 18 miles, 2 locks.",
+    "At a toll of 14 it would add £17,640 by round 10, and pay for itself in round 3.",
+  ]
+
+  _ = sitting.answer_all("done; done")
+  expect sitting.ask("appraise B G H")[1..] == [
+    "It would cost £4,700 for 18 miles, 2 cuttings.",
+    "At a toll of 13 it would add £18,837 by round 10, and pay for itself in round 4.",
+  ]
+}
+
+test "a line may be best free of toll, for the cargo that it brings to the others" {
+  var sitting = two_people(2, "build E D C at 9; done; build A C at 12")
+  expect sitting.ask("appraise wharf d4")
+    == ["It would cost £300.", "It would add £4,176 by round 10, and pay for itself in round 2."]
+
+  _ = sitting.answer_all("wharf d4; done; done")
+  expect sitting.ask("appraise F E")[2]
+    == "At a toll of 0 it would add £10,773 by round 10, and pay for itself in round 4."
+}
+
+test "a wharf may lose money, add too little or add nothing" {
+  var sitting = two_people(3, "build C F at 10; done; build G F A at 10")
+  loss: List<Text> = ["It would cost £300.", "It would lose £1,120 by round 10."]
+  expect sitting.ask("appraise wharf h4") == loss
+  _ = sitting.answer_all("done; build A C at 4")
+  expect sitting.ask("appraise wharf h4")[1]
+    == "It would add £256 by round 10, and not pay for itself."
+  _ = sitting.answer_all("wharf h4; undo")
+  expect sitting.ask("appraise wharf h4") == loss
+  _ = sitting.answer_all("done; toll C1 999")
+  expect sitting.ask("appraise wharf h4")[1] == "It would add nothing."
+}
+
+test "late works are valued over only the rounds that are left" {
+  var sitting = two_people(1, "done;".repeat(16))
+  expect sitting.ask("appraise E G C")[2]
+    == "At a toll of 14 it would add £3,780 by round 10, and pay for itself in round 10."
+  expect sitting.ask("appraise B H")[2]
+    == "At a toll of 14 it would add £3,864 by round 10, and not pay for itself."
+
+  _ = sitting.answer("build B H at 14")
+  _ = sitting.answer("done")
+  for _ in 0..2 {
+    _ = sitting.answer("done")
+    expect sitting.ask("appraise A D")[2]
+      == "At a toll of 17 it would add £408 by round 10, and not pay for itself."
+  }
+}
+
+test "a mistake in an appraisal gets only the message that survey or wharf gives" {
+  var sitting = two_people(1, "")
+  for places in ["", "A", "A z9", "A B A", "D F A G", "A B at 5"] {
+    expect sitting.ask("appraise {places}") == sitting.ask("survey {places}")
+  }
+
+  for place in ["", "a1", "F", "z9"] {
+    expect sitting.ask("appraise wharf {place}") == sitting.ask("wharf {place}")
+  }
+}
+
+test "both commands answer in a game against the computer" {
+  var sitting = Session(game.generate(1), [:canal])
+  expect sitting.ask("appraise B H")[2]
+    == "At a toll of 14 it would add £19,320 by round 10, and pay for itself in round 3."
+  _ = sitting.answer("build B H at 14")
+  expect sitting.ask("advise C1").last()
+    == "If Road then changes one toll, 14 is best, and earns £1,932."
+
+  _ = sitting.answer("done")
+  expect sitting.ask("advise all") == [
+    "Up to  Canal    Road  Then loses",
+    "    0     £0    £678  B-D",
+    "    4   £552    £738  B-H",
+    "   18   £216  £1,368  H-E",
+    "  999     £0  £1,368  -",
+    "A toll of 4 is best, and earns £552. You now earn £168.",
+  ]
+  expect sitting.ask("appraise E G")[2]
+    == "At a toll of 14 it would add £8,190 by round 10, and pay for itself in round 3."
+}
+
 test "old accounts don't change with the tolls" {
   var sitting = coal_session()
   _ = sitting.answer_all("build A B; done; build A B; done")
@@ -392,7 +495,7 @@ test "a refusal or a survey explains itself, and changes nothing" {
 const phrases = [
   "done", "done", "done", "undo", "forecast", "map", "lines", "cargo", "cash", "rules", "help",
   "accounts", "build A B", "build c1 c3 at 0", "build A E F B at 3", "wharf c2", "toll all 7",
-  "toll C1 999", "advise all", "advise C1",
+  "toll C1 999", "advise all", "advise C1", "appraise A F", "appraise wharf c2",
 ]
 
 test "whatever is typed, the answer is whole lines" (script: List<(u8, Text?)>) {
