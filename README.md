@@ -25,6 +25,30 @@ The road company replies, the cargo moves, and the accounts have rows such as th
 
 Worth, Fare and "lost by" are pounds a ton, and "won" is the tolls on the whole shipment. Now `toll C1 12` would win the grain back. Type `help` for all the commands.
 
+## Asking for advice
+Two commands do the sums for you. Neither changes anything in the game, and of equally good tolls, both name the lowest.
+
+**`advise C1`**, `advise C1 C2` or `advise all` tries each toll from 0 to 999 on those lines of yours, the same on all. It uses this round's cargo and leader, with everything else as it stands. For the road, it might print:
+
+    Up to   Canal    Road  Then loses
+        5    £336  £1,015  E-G
+       14    £588  £2,254  G-H B-H
+      999  £1,078      £0  -
+    A toll of 14 is best, and earns £2,254. You now earn £2,093.
+    If Canal then changes one toll, 16 is best, and earns £1,232.
+
+Each row is a toll at which a pound more would make some shipments change their route or stay home. It gives both companies' whole incomes at that toll, and those shipments, by their towns' initials. The best toll is the one that earns you most over all your lines.
+
+The last line is only for the leader. It assumes that your rival answers each toll with the one change to one line's toll that earns it most, or with no change, and that of equally good replies it makes the worst for you. A rival that builds, or changes several tolls, can leave you less. The computer may do both.
+
+**`appraise A c4 B`** prints what `survey` would, and values that line as if it were built now. `appraise wharf c4` values a wharf. It answers even if you can't pay, or have already built this turn.
+
+    j5 k5 l5 m5 m6 n6 n7 n8
+    It would cost £2,400 for 7 miles, 2 locks.
+    At a toll of 14 it would add £10,780 by round 10, and pay for itself in round 3.
+
+The value is your income with the works, less your income without them, from this round through round 10. Each round has its own leader and open trades. It assumes that all posted tolls stay, that nothing else is built, and that a new line keeps the one toll that gives the highest value. The works pay for themselves in the first round in which the running sum reaches their cost, unless the whole value is below it. A wharf can lose you money, by diverting your cargo.
+
 ## The rules
 - The companies take turns to lead. In its turn a company may build one line, add wharves, and set a toll on each of its lines, in pounds a ton for each mile. After both turns, cargo moves.
 - A canal is cheap on level ground, and needs a costly lock for each level up or down. Meeting or crossing the rival's line outside a town takes a bridge, and a crag takes a tunnel. Type `rules` for the prices.

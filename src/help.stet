@@ -14,6 +14,8 @@ pub fn command_list() -> Text {
     toll C1 12      set a line's toll, in pounds a ton for each mile
     toll all 12     set the toll on all your lines
     forecast        see where cargo would go at the tolls now posted
+    advise C1 C2    try every toll on these lines (or all), the same on each
+    appraise A B    value a line as if it were built now (or a wharf: appraise wharf c4)
     undo            start this turn again
     done            end your turn
     accounts 2      see a round's shipments (or the last round's, with no number)
@@ -22,6 +24,13 @@ pub fn command_list() -> Text {
     The surveyor takes the cheapest way from each place to the next. It tries that from
     both ends, and keeps the cheaper course, or the one from your first place if they
     cost the same. That still may not be the cheapest there is, so try naming more places.
+    Advice uses this round's cargo and leader, with everything else as it stands. Each row
+    is a toll at which a pound more would move the cargo that it names. If you lead, it also
+    names the best toll once your rival has made its best change to one line's toll, or none.
+    It assumes that your rival builds nothing, and of equal replies makes the worst for you.
+    An appraisal is what the works would add to your income from this round to round {rounds},
+    with each round's own cargo and leader, if all posted tolls stay and nothing else is built.
+    A new line keeps the one toll that adds most. Of equally good tolls, both name the lowest.
 
     """
 }

@@ -37,3 +37,23 @@ test "help says how a course is chosen, and that it may not be the cheapest" {
       )
     )
 }
+
+test "help explains advise and appraise, and what they assume" {
+  expect command_list()
+    .words()
+    .list()
+    .join(" ")
+    .contains(
+      each(
+        "advise C1 C2",
+        "appraise A B",
+        "appraise wharf c4",
+        "this round's cargo and leader, with everything else as it stands",
+        "its best change to one line's toll, or none",
+        "your rival builds nothing, and of equal replies makes the worst for you",
+        "from this round to round 10",
+        "if all posted tolls stay and nothing else is built",
+        "Of equally good tolls, both name the lowest",
+      )
+    )
+}
