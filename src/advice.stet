@@ -3,11 +3,9 @@ import ./bands { Band }
 import ./freight { Trade }
 import ./game { Game }
 import ./network { LineId, Toll, max_toll }
-import ./takings { Takings, Trial }
+import ./takings { Incomes, Takings, Trial }
 
 pub data Choice { toll: Toll, earnings: Int }
-
-pub data Incomes { own: Int, rival: Int }
 
 // The incomes at a toll, and the trades that a pound more would move.
 pub data Row { up_to: Toll, incomes: Incomes, lost: List<Trade> }
@@ -34,10 +32,7 @@ pub fn advise(duel: Game, lines: [LineId]) -> Advice {
 }
 
 pub fn incomes_at(table: [List<Band<Takings>>], toll: Toll) -> Incomes {
-  Incomes {
-    own: table.sum(found => bands.value_at(found, toll).own.at(toll)),
-    rival: table.sum(found => bands.value_at(found, toll).rival.at(0)),
-  }
+  takings.total(table.map(found => bands.band_at(found, toll).value), toll, 0)
 }
 
 fn rows_of(trades: [Trade], table: [List<Band<Takings>>], incomes: [Incomes]) -> List<Row> {
@@ -59,7 +54,7 @@ fn after_replies(trial: Trial, trades: [Trade], take incomes: List<Incomes>) -> 
   for id in trial.built.lines_of(trial.company.rival()) {
     table = trades.map(trade => trial.by_toll_and_reply(trade, id))
     for toll in 0..=max_toll {
-      by_reply = table.map(found => copy bands.value_at(found, toll))
+      by_reply = table.map(found => copy bands.band_at(found, toll).value)
       incomes[toll] = best_reply(by_reply, toll, incomes[toll])
     }
   }
@@ -70,17 +65,15 @@ fn after_replies(trial: Trial, trades: [Trade], take incomes: List<Incomes>) -> 
 // The rival can raise its toll to the top of a band without moving any cargo. That costs it nothing
 // and leaves the leader's income alone, so only those tolls need trying.
 fn best_reply(by_reply: [List<Band<Takings>>], toll: Toll, so_far: Incomes) -> Incomes {
-  var best = so_far
-  for reply in by_reply.flat_map(found => found.map(band => band.up_to)) {
-    incomes = Incomes {
-      own: by_reply.sum(found => bands.value_at(found, reply).own.at(toll)),
-      rival: by_reply.sum(found => bands.value_at(found, reply).rival.at(reply)),
-    }
-
+  var best = so_far, from: Toll = 0
+  loop {
+    current = by_reply.map(found => bands.band_at(found, from))
+    reply = current.map(band => band.up_to).min() else max_toll
+    incomes = takings.total(current.map(band => band.value), toll, reply)
     if is_better_reply(incomes, best) { best = incomes }
+    if reply == max_toll { return best }
+    from = reply + 1
   }
-
-  best
 }
 
 // Of equally good replies, the rival makes the one that's worst for the leader.

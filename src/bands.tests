@@ -1,3 +1,9 @@
+fn find<T: Equal + Copy>(try_toll: fn(Toll) -> T) -> List<Band<T>> {
+  var found = start(try_toll(0), try_toll(max_toll))
+  while next_toll(found) is some(toll) { record(edit found, toll, try_toll(toll)) }
+  found
+}
+
 expect find(_ => 7) == [Band { from: 0, up_to: 999, value: 7 }]
 
 test "a change is found at either end of the tolls" {
@@ -12,6 +18,6 @@ test "there's one band for each value, and every toll has its own value" (change
   found = find(toll => changes.count(change => change <= toll))
   expect found.size == Set.of(changes + [0]).size
   for toll in 0..=max_toll {
-    expect value_at(found, toll) == changes.count(change => change <= toll)
+    expect band_at(found, toll).value == changes.count(change => change <= toll)
   }
 }

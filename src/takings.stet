@@ -2,7 +2,7 @@
 import ./bands { Band }
 import ./company { Company }
 import ./freight { Trade }
-import ./network { LineId, Network, Toll }
+import ./network { LineId, Network, Toll, max_toll }
 import ./routes { Leg }
 
 // Some of one company's lines, which are to be tried at every toll, the same on all.
@@ -18,17 +18,39 @@ pub fn Share.at(self, toll: Toll) -> Int { @tons * (@fixed + @miles * toll) }
 // keeps it home. So its takings change exactly where its route does, and never change back.
 pub data Takings { own: Share, rival: Share }
 
+pub data Incomes { own: Int, rival: Int }
+
+// What the shipments pay in all, at a toll on the trial's lines and a reply on the rival's.
+pub fn total(paid: [Takings], toll: Toll, reply: Toll) -> Incomes {
+  Incomes { own: paid.sum(one => one.own.at(toll)), rival: paid.sum(one => one.rival.at(reply)) }
+}
+
 pub fn Trial.by_toll(self, trade: Trade) -> List<Band<Takings>> {
-  bands.find(toll => @takings(trade, toll, [], 0))
+  var found = bands.start(@takings(trade, 0, [], 0), @takings(trade, max_toll, [], 0))
+  while bands.next_toll(found) is some(toll) {
+    bands.record(edit found, toll, @takings(trade, toll, [], 0))
+  }
+
+  found
 }
 
 // For each toll on the trial's lines, the takings at each toll on one of the rival's.
-pub fn Trial.by_toll_and_reply(
-  self,
-  trade: Trade,
-  rival_line: LineId,
-) -> List<Band<List<Band<Takings>>>> {
-  bands.find(toll => bands.find(reply => @takings(trade, toll, [rival_line], reply)))
+pub fn Trial.by_toll_and_reply(self, trade: Trade, id: LineId) -> List<Band<List<Band<Takings>>>> {
+  var found = bands.start(@by_reply(trade, 0, id), @by_reply(trade, max_toll, id))
+  while bands.next_toll(found) is some(toll) {
+    bands.record(edit found, toll, @by_reply(trade, toll, id))
+  }
+
+  found
+}
+
+fn Trial.by_reply(self, trade: Trade, toll: Toll, id: LineId) -> List<Band<Takings>> {
+  var found = bands.start(@takings(trade, toll, [id], 0), @takings(trade, toll, [id], max_toll))
+  while bands.next_toll(found) is some(reply) {
+    bands.record(edit found, reply, @takings(trade, toll, [id], reply))
+  }
+
+  found
 }
 
 fn Trial.takings(self, trade: Trade, toll: Toll, rival_lines: [LineId], reply: Toll) -> Takings {
