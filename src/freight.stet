@@ -4,6 +4,8 @@ import ./land { Site, Town }
 import ./network { Line, LineId, Network }
 import ./routes { Leg, Stop }
 
+part proofs/repricing
+
 // Pounds a ton for changing carriers. It goes to the wharf's porters, and to neither company.
 pub const transfer_fee = 5
 
@@ -190,10 +192,19 @@ pub spec fn obeys_rules(
   }
 }
 
+// The same, for a network whose open legs nobody has listed.
+pub spec fn is_lawful(network: Network, favored: Company, shipment: Shipment) -> Bool {
+  opaque
+  any legs: [Leg] {
+    lists_open_legs(network, legs) and obeys_rules(network, legs, favored, shipment)
+  }
+}
+
 // Ships every trade. The favored company wins dead heats.
 pub fn ship_all(network: Network, trades: [Trade], favored: Company) -> List<Shipment> {
   claim result.map(shipment => shipment.trade) == trades
   claim every shipment in result { obeys_rules(network, open_legs(network), favored, shipment) }
+  claim every shipment in result { is_lawful(network, favored, shipment) }
 
   legs = open_legs(network)
   trades.map(trade => ship(network, legs, trade, favored))
