@@ -275,6 +275,11 @@ pub fn Network.set_toll(edit self, id: LineId, toll: Toll) { @lines[id].toll = t
 
 // The network as it would be with one toll on all these lines.
 pub fn Network.with_toll(self, ids: [LineId], toll: Toll) -> Network {
+  claim identical(result.land, @land), result.wharves == @wharves, result.lines.size == @lines.size
+  claim every id, line in @lines {
+    result.lines[id] == if ids.has(id) { Line { ..line, toll } } else { line }
+  }
+
   var priced = copy self
   for id in ids { priced.set_toll(id, toll) }
   priced
