@@ -1,9 +1,10 @@
 // Works out what each toll on some lines would earn in this round, and which is best.
 import ./bands { Band }
-import ./freight { Trade }
+import ./company { Company }
+import ./freight { Shipment, Trade }
 import ./game { Game }
 import ./network { LineId, Toll, max_toll }
-import ./takings { Incomes, Takings, Trial }
+import ./takings { Incomes, Posting, Takings, Trial }
 
 pub data Choice { toll: Toll, earnings: Int }
 
@@ -13,12 +14,87 @@ pub data Row { up_to: Toll, incomes: Incomes, lost: List<Trade> }
 // Only the leader has a reply to fear, and so a best toll after it.
 pub data Advice { rows: List<Row>, best: Choice, earned_now: Int, after_reply: Choice? }
 
-// The lines are the mover's own.
+// The choice earns what it says, no other toll earns more, and no lower one earns as much.
+pub spec fn Choice.stands_against(self, toll: Toll, earnings: Int) -> Bool {
+  if toll == @toll {
+    earnings == @earnings
+  } else if toll < @toll {
+    earnings < @earnings
+  } else {
+    earnings <= @earnings
+  }
+}
+
+// The rival has changed no toll, or the toll on one of its own lines.
+spec fn is_reply(trial: Trial, toll: Toll, posting: Posting) -> Bool {
+  posting == Posting { toll }
+    or (posting.toll == toll
+      and posting.rival_lines is [id]
+      and trial.built.lines.get(id)?.owner == trial.company.rival())
+}
+
+// The posting earns the rival less than these incomes, or as much and the leader no less.
+spec fn is_no_better_reply(
+  trial: Trial,
+  trades: [Trade],
+  posting: Posting,
+  incomes: Incomes,
+) -> Bool {
+  every shipments: [Shipment] {
+    if trial.settles(trades, posting, shipments) {
+      rival = takings.earned(shipments, trial.company.rival())
+      rival < incomes.rival
+        or (rival == incomes.rival and takings.earned(shipments, trial.company) >= incomes.own)
+    }
+  }
+}
+
+spec fn follows_a_reply(trial: Trial, trades: [Trade], toll: Toll, incomes: Incomes) -> Bool {
+  any posting: Posting {
+    is_reply(trial, toll, posting) and trial.yields(trades, posting, incomes)
+  }
+}
+
+spec fn follows_best_reply(trial: Trial, trades: [Trade], toll: Toll, incomes: Incomes) -> Bool {
+  follows_a_reply(trial, trades, toll, incomes) and every posting: Posting {
+    if is_reply(trial, toll, posting) { is_no_better_reply(trial, trades, posting, incomes) }
+  }
+}
+
 pub fn advise(duel: Game, lines: [LineId]) -> Advice {
+  require takings.owns(duel.network, duel.mover(), lines)
+  spec asked = Trial { built: duel.network, favored: duel.leader(), company: duel.mover(), lines }
+  spec cargo = duel.trades_in(duel.round())
+
+  // Each row's incomes are what the cargo would pay at its toll.
+  claim every row in result.rows {
+    asked.yields(cargo, Posting { toll: row.up_to }, row.incomes)
+  }
+
+  // The best toll earns what's said, and no other does better.
+  claim every toll: Toll {
+    every shipments: [Shipment] {
+      if asked.settles(cargo, Posting { toll }, shipments) {
+        result.best.stands_against(toll, takings.earned(shipments, duel.mover()))
+      }
+    }
+  }
+
+  // The same goes for the leader's best toll after the rival's best reply.
+  claim (result.after_reply is not none) == duel.is_leaders_turn
+  claim if result.after_reply is some(guarded) {
+    every toll: Toll {
+      any incomes: Incomes {
+        follows_best_reply(asked, cargo, toll, incomes)
+          and guarded.stands_against(toll, incomes.own)
+      }
+    }
+  }
+
   trial = Trial { built: duel.network, favored: duel.leader(), company: duel.mover(), lines }
   trades = duel.trades_in(duel.round())
   table = trades.map(trade => trial.by_toll(trade))
-  incomes = List.filled_by(max_toll + 1, toll => incomes_at(table, toll))
+  incomes = incomes_by_toll(trial, trades, table)
   Advice {
     rows: rows_of(trades, table, incomes),
     best: best_for_owner(incomes),
@@ -31,11 +107,35 @@ pub fn advise(duel: Game, lines: [LineId]) -> Advice {
   }
 }
 
-pub fn incomes_at(table: [List<Band<Takings>>], toll: Toll) -> Incomes {
-  takings.total(table.map(found => bands.band_at(found, toll).value), toll, 0)
+pub fn incomes_by_toll(
+  trial: Trial,
+  trades: [Trade],
+  table: [List<Band<Takings>>],
+) -> List<Incomes> {
+  proved require table.size == trades.size
+  proved require every i, found in table { trial.foretells_tolls(trades[i], found) }
+  claim result.size == max_toll + 1
+  claim every toll: Toll { trial.yields(trades, Posting { toll }, result[toll]) }
+
+  var incomes = List<Incomes>()
+  for toll in 0..max_toll + 1 {
+    invariant incomes.size == toll
+    invariant every done: Toll {
+      if done < toll { trial.yields(trades, Posting { toll: done }, incomes[done]) }
+    }
+
+    paid = table.map(found => bands.band_at(found, toll).value)
+    sum = takings.total(paid, toll, 0)
+    proof takings.total_is_yielded(trial, trades, Posting { toll }, paid, sum)
+    incomes.push(sum)
+  }
+
+  incomes
 }
 
 fn rows_of(trades: [Trade], table: [List<Band<Takings>>], incomes: [Incomes]) -> List<Row> {
+  claim every row in result { incomes.get(row.up_to) == row.incomes }
+
   var rows = List<Row>()
   for toll in 0..max_toll {
     var lost = List<Trade>()
@@ -50,29 +150,155 @@ fn rows_of(trades: [Trade], table: [List<Band<Takings>>], incomes: [Incomes]) ->
 }
 
 // Takes the incomes at each toll, and returns them as they'd be once the rival had replied.
-fn after_replies(trial: Trial, trades: [Trade], take incomes: List<Incomes>) -> List<Incomes> {
-  for id in trial.built.lines_of(trial.company.rival()) {
-    table = trades.map(trade => trial.by_toll_and_reply(trade, id))
-    for toll in 0..=max_toll {
-      by_reply = table.map(found => copy bands.band_at(found, toll).value)
-      incomes[toll] = best_reply(by_reply, toll, incomes[toll])
+fn after_replies(trial: Trial, trades: [Trade], unanswered: [Incomes]) -> List<Incomes> {
+  proved require unanswered.size == max_toll + 1
+  proved require every toll: Toll { trial.yields(trades, Posting { toll }, unanswered[toll]) }
+  claim result.size == max_toll + 1
+  claim every toll: Toll { follows_best_reply(trial, trades, toll, result[toll]) }
+
+  rival_lines = trial.built.lines_of(trial.company.rival())
+  tables = rival_lines.map(id => trades.map(trade => trial.by_toll_and_reply(trade, id)))
+  var answered = List<Incomes>()
+  for toll in 0..max_toll + 1 {
+    invariant answered.size == toll
+    invariant every done: Toll {
+      if done < toll { follows_best_reply(trial, trades, done, answered[done]) }
     }
+
+    var best = unanswered[toll]
+    for at, id in rival_lines {
+      invariant follows_a_reply(trial, trades, toll, best)
+      invariant is_no_better_reply(trial, trades, Posting { toll }, best)
+      invariant every tried in rival_lines[..at] {
+        is_unbeaten_on(trial, trades, toll, tried, max_toll + 1, best)
+      }
+
+      by_reply = tables[at].map(found => copy bands.band_at(found, toll).value)
+      incomes = best_reply_on(trial, trades, toll, id, by_reply)
+      if is_better_reply(incomes, best) { best = incomes }
+    }
+
+    answered.push(best)
   }
 
-  incomes
+  answered
+}
+
+// No toll below `end` on this line of the rival's is a better reply.
+spec fn is_unbeaten_on(
+  trial: Trial,
+  trades: [Trade],
+  toll: Toll,
+  id: LineId,
+  end: Int,
+  incomes: Incomes,
+) -> Bool {
+  every reply: Toll {
+    if reply < end {
+      is_no_better_reply(trial, trades, Posting { toll, rival_lines: [id], reply }, incomes)
+    }
+  }
 }
 
 // The rival can raise its toll to the top of a band without moving any cargo. That costs it nothing
 // and leaves the leader's income alone, so only those tolls need trying.
-fn best_reply(by_reply: [List<Band<Takings>>], toll: Toll, so_far: Incomes) -> Incomes {
-  var best = so_far, from: Toll = 0
+fn best_reply_on(
+  trial: Trial,
+  trades: [Trade],
+  toll: Toll,
+  id: LineId,
+  by_reply: [List<Band<Takings>>],
+) -> Incomes {
+  proved require by_reply.size == trades.size,
+    trial.built.lines.get(id)?.owner == trial.company.rival()
+  proved require every i, found in by_reply { trial.foretells_replies(trades[i], toll, id, found) }
+  claim follows_a_reply(trial, trades, toll, result)
+  claim is_unbeaten_on(trial, trades, toll, id, max_toll + 1, result)
+
+  var best: Incomes? = none, from: Toll = 0
   loop {
+    invariant if best is some(known) {
+      follows_a_reply(trial, trades, toll, known)
+        and is_unbeaten_on(trial, trades, toll, id, from, known)
+    } else {
+      from == 0
+    }
+
     current = by_reply.map(found => bands.band_at(found, from))
     reply = current.map(band => band.up_to).min() else max_toll
-    incomes = takings.total(current.map(band => band.value), toll, reply)
-    if is_better_reply(incomes, best) { best = incomes }
-    if reply == max_toll { return best }
+    paid = current.map(band => band.value)
+    incomes = takings.total(paid, toll, reply)
+    prove from <= reply
+    prove every lower: Toll {
+      if from <= lower <= reply {
+        every i, one in paid {
+          trial.foretells(trades[i], Posting { toll, rival_lines: [id], reply: lower }, one)
+        }
+      }
+    }
+
+    proof takings.total_is_yielded(
+      trial,
+      trades,
+      Posting { toll, rival_lines: [id], reply },
+      paid,
+      incomes,
+    )
+    prove every lower: Toll {
+      if from <= lower <= reply {
+        is_no_better_reply(
+          trial,
+          trades,
+          Posting { toll, rival_lines: [id], reply: lower },
+          incomes,
+        )
+      }
+    } by {
+      lower_reply_is_no_better(
+        trial,
+        trades,
+        Posting { toll, rival_lines: [id], reply: lower },
+        reply,
+        paid,
+        incomes,
+      )
+    }
+
+    chosen = if best is some(known) and not is_better_reply(incomes, known) {
+      known
+    } else {
+      incomes
+    }
+
+    if reply == max_toll { return chosen }
+    best = chosen
     from = reply + 1
+  }
+}
+
+proof fn lower_reply_is_no_better(
+  trial: Trial,
+  trades: [Trade],
+  posting: Posting,
+  higher: Toll,
+  paid: [Takings],
+  incomes: Incomes,
+) {
+  require paid.size == trades.size, posting.reply <= higher
+  require every i, one in paid { trial.foretells(trades[i], posting, one) }
+  require incomes.own == paid.sum(one => one.own.due(posting.toll))
+  require incomes.rival == paid.sum(one => one.rival.due(higher))
+  claim is_no_better_reply(trial, trades, posting, incomes)
+
+  prove every one in paid { one.rival.due(posting.reply) <= one.rival.due(higher) }
+  prove paid.sum(one => one.rival.due(posting.reply)) <= incomes.rival
+  prove every shipments: [Shipment] {
+    if trial.settles(trades, posting, shipments) {
+      takings.earned(shipments, trial.company.rival()) <= incomes.rival
+        and takings.earned(shipments, trial.company) == incomes.own
+    }
+  } by {
+    takings.shipments_add_up(trial, trades, posting, paid, shipments)
   }
 }
 
@@ -81,14 +307,24 @@ fn is_better_reply(a: Incomes, b: Incomes) -> Bool {
   a.rival > b.rival or (a.rival == b.rival and a.own < b.own)
 }
 
-fn best_for_owner(incomes: [Incomes]) -> Choice { best_of(incomes.map(both => both.own)) }
+fn best_for_owner(incomes: [Incomes]) -> Choice {
+  require incomes.size == max_toll + 1
+  claim every toll: Toll { result.stands_against(toll, incomes[toll].own) }
 
-// Takes the earnings at each toll. Of equally good tolls, the lowest is the best.
+  best_of(incomes.map(both => both.own))
+}
+
+// Takes the earnings at each toll.
 pub fn best_of(earnings: [Int]) -> Choice {
   require earnings.size == max_toll + 1
+  claim every toll: Toll { result.stands_against(toll, earnings[toll]) }
 
   var best = Choice { toll: 0, earnings: earnings[0] }
   for toll in 1..earnings.size {
+    invariant best.toll < toll and every done: Toll {
+      if done < toll { best.stands_against(done, earnings[done]) }
+    }
+
     if earnings[toll] > best.earnings { best = Choice { toll, earnings: earnings[toll] } }
   }
 

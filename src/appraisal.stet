@@ -21,8 +21,9 @@ pub fn of_line(duel: Game, course: [Site]) -> Appraisal {
   var earnings = List.filled(max_toll + 1, 0)
   for round in duel.round()..=game.rounds {
     trial = Trial { built: copy built, favored: game.leader_in(round), company, lines: copy lines }
-    table = duel.trades_in(round).map(trade => trial.by_toll(trade))
-    for toll in 0..=max_toll { earnings[toll] += advice.incomes_at(table, toll).own }
+    trades = duel.trades_in(round)
+    incomes = advice.incomes_by_toll(trial, trades, trades.map(trade => trial.by_toll(trade)))
+    for toll, both in incomes { earnings[toll] += both.own }
   }
 
   toll = advice.best_of(earnings).toll

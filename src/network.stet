@@ -94,6 +94,8 @@ pub fn Network.owner_of_mile(self, a: Site, b: Site) -> Company? {
 }
 
 pub fn Network.lines_of(self, company: Company) -> List<LineId> {
+  claim every id: LineId { result.has(id) == (@lines.get(id)?.owner == company) }
+
   var ids = List<LineId>()
   for id, line in @lines {
     if line.owner == company { ids.push(id) }

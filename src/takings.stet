@@ -108,6 +108,69 @@ pub spec fn Trial.foretells_both(
   }
 }
 
+// These are the accounts that the freight rules give for the trades, at these tolls.
+pub spec fn Trial.settles(self, trades: [Trade], posting: Posting, shipments: [Shipment]) -> Bool {
+  shipments.size == trades.size and every i, shipment in shipments {
+    shipment.trade == trades[i] and @allows(posting, shipment)
+  }
+}
+
+pub spec fn earned(shipments: [Shipment], company: Company) -> Int {
+  shipments.sum(shipment => freight.tolls_due(shipment, company))
+}
+
+// At these tolls, the accounts would show exactly these incomes.
+pub spec fn Trial.yields(self, trades: [Trade], posting: Posting, incomes: Incomes) -> Bool {
+  every shipments: [Shipment] {
+    if @settles(trades, posting, shipments) {
+      earned(shipments, @company) == incomes.own
+        and earned(shipments, @company.rival()) == incomes.rival
+    }
+  }
+}
+
+pub proof fn shipments_add_up(
+  trial: Trial,
+  trades: [Trade],
+  posting: Posting,
+  paid: [Takings],
+  shipments: [Shipment],
+) {
+  require paid.size == trades.size, trial.settles(trades, posting, shipments)
+  require every i, one in paid { trial.foretells(trades[i], posting, one) }
+  claim earned(shipments, trial.company) == paid.sum(one => one.own.due(posting.toll))
+  claim earned(shipments, trial.company.rival()) == paid.sum(one => one.rival.due(posting.reply))
+
+  if paid.size > 0 {
+    last = paid.size - 1
+    shipments_add_up(trial, trades[..last], posting, paid[..last], shipments[..last])
+    prove trial.is_paid(posting, shipments[last], paid[last])
+  }
+}
+
+pub proof fn total_is_yielded(
+  trial: Trial,
+  trades: [Trade],
+  posting: Posting,
+  paid: [Takings],
+  incomes: Incomes,
+) {
+  require paid.size == trades.size
+  require every i, one in paid { trial.foretells(trades[i], posting, one) }
+  require incomes.own == paid.sum(one => one.own.due(posting.toll))
+  require incomes.rival == paid.sum(one => one.rival.due(posting.reply))
+  claim trial.yields(trades, posting, incomes)
+
+  prove every shipments: [Shipment] {
+    if trial.settles(trades, posting, shipments) {
+      earned(shipments, trial.company) == incomes.own
+        and earned(shipments, trial.company.rival()) == incomes.rival
+    }
+  } by {
+    shipments_add_up(trial, trades, posting, paid, shipments)
+  }
+}
+
 // What the shipments pay in all, at a toll on the trial's lines and a reply on the rival's.
 pub fn total(paid: [Takings], toll: Toll, reply: Toll) -> Incomes {
   claim result.own == paid.sum(one => one.own.due(toll))
