@@ -42,9 +42,9 @@ spec fn is_no_better_reply(
 ) -> Bool {
   every shipments: [Shipment] {
     if trial.settles(trades, posting, shipments) {
-      rival = takings.earned(shipments, trial.company.rival())
+      rival = freight.earned(shipments, trial.company.rival())
       rival < incomes.rival
-        or (rival == incomes.rival and takings.earned(shipments, trial.company) >= incomes.own)
+        or (rival == incomes.rival and freight.earned(shipments, trial.company) >= incomes.own)
     }
   }
 }
@@ -75,7 +75,7 @@ pub fn advise(duel: Game, lines: [LineId]) -> Advice {
   claim every toll: Toll {
     every shipments: [Shipment] {
       if asked.settles(cargo, Posting { toll }, shipments) {
-        result.best.stands_against(toll, takings.earned(shipments, duel.mover()))
+        result.best.stands_against(toll, freight.earned(shipments, duel.mover()))
       }
     }
   }
@@ -294,8 +294,8 @@ proof fn lower_reply_is_no_better(
   prove paid.sum(one => one.rival.due(posting.reply)) <= incomes.rival
   prove every shipments: [Shipment] {
     if trial.settles(trades, posting, shipments) {
-      takings.earned(shipments, trial.company.rival()) <= incomes.rival
-        and takings.earned(shipments, trial.company) == incomes.own
+      freight.earned(shipments, trial.company.rival()) <= incomes.rival
+        and freight.earned(shipments, trial.company) == incomes.own
     }
   } by {
     takings.shipments_add_up(trial, trades, posting, paid, shipments)

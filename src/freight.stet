@@ -200,11 +200,23 @@ pub spec fn is_lawful(network: Network, favored: Company, shipment: Shipment) ->
   }
 }
 
+// There's one shipment for each trade, and each goes as the rules say.
+pub spec fn are_shipped(
+  network: Network,
+  trades: [Trade],
+  favored: Company,
+  shipments: [Shipment],
+) -> Bool {
+  shipments.size == trades.size and every i, shipment in shipments {
+    shipment.trade == trades[i] and is_lawful(network, favored, shipment)
+  }
+}
+
 // Ships every trade. The favored company wins dead heats.
 pub fn ship_all(network: Network, trades: [Trade], favored: Company) -> List<Shipment> {
   claim result.map(shipment => shipment.trade) == trades
   claim every shipment in result { obeys_rules(network, open_legs(network), favored, shipment) }
-  claim every shipment in result { is_lawful(network, favored, shipment) }
+  claim are_shipped(network, trades, favored, result)
 
   legs = open_legs(network)
   trades.map(trade => ship(network, legs, trade, favored))
@@ -264,6 +276,10 @@ pub fn Shipment.paid_to(self, company: Company) -> Int {
 pub fn Shipment.paid_to_porters(self) -> Int {
   :carried(route) = @outcome else return 0
   @trade.tons * route.filter(leg => leg.line is none).sum(leg => leg.price)
+}
+
+pub spec fn earned(shipments: [Shipment], company: Company) -> Int {
+  shipments.sum(shipment => tolls_due(shipment, company))
 }
 
 pub fn income(shipments: [Shipment], company: Company) -> Int {

@@ -240,6 +240,9 @@ pub fn Game.play(edit self, move: Move) {
 // What this round's cargo would do at the tolls that are posted now.
 pub fn Game.forecast(self) -> List<Shipment> {
   claim covers_open_trades(result, @trades, @accounts.size + 1)
+
+  // Advice and appraisals are proved of any shipments that meet this, so they hold of the accounts.
+  claim freight.are_shipped(@network, @trades_in(@round()), leader_in(@round()), result)
   claim every shipment in result {
     freight.obeys_rules(
       @network,

@@ -115,16 +115,12 @@ pub spec fn Trial.settles(self, trades: [Trade], posting: Posting, shipments: [S
   }
 }
 
-pub spec fn earned(shipments: [Shipment], company: Company) -> Int {
-  shipments.sum(shipment => freight.tolls_due(shipment, company))
-}
-
 // At these tolls, the accounts would show exactly these incomes.
 pub spec fn Trial.yields(self, trades: [Trade], posting: Posting, incomes: Incomes) -> Bool {
   every shipments: [Shipment] {
     if @settles(trades, posting, shipments) {
-      earned(shipments, @company) == incomes.own
-        and earned(shipments, @company.rival()) == incomes.rival
+      freight.earned(shipments, @company) == incomes.own
+        and freight.earned(shipments, @company.rival()) == incomes.rival
     }
   }
 }
@@ -138,8 +134,9 @@ pub proof fn shipments_add_up(
 ) {
   require paid.size == trades.size, trial.settles(trades, posting, shipments)
   require every i, one in paid { trial.foretells(trades[i], posting, one) }
-  claim earned(shipments, trial.company) == paid.sum(one => one.own.due(posting.toll))
-  claim earned(shipments, trial.company.rival()) == paid.sum(one => one.rival.due(posting.reply))
+  claim freight.earned(shipments, trial.company) == paid.sum(one => one.own.due(posting.toll))
+  claim freight.earned(shipments, trial.company.rival())
+    == paid.sum(one => one.rival.due(posting.reply))
 
   if paid.size > 0 {
     last = paid.size - 1
@@ -163,8 +160,8 @@ pub proof fn total_is_yielded(
 
   prove every shipments: [Shipment] {
     if trial.settles(trades, posting, shipments) {
-      earned(shipments, trial.company) == incomes.own
-        and earned(shipments, trial.company.rival()) == incomes.rival
+      freight.earned(shipments, trial.company) == incomes.own
+        and freight.earned(shipments, trial.company.rival()) == incomes.rival
     }
   } by {
     shipments_add_up(trial, trades, posting, paid, shipments)

@@ -205,3 +205,29 @@ pub proof fn shippers_are_consistent(
     choices_are_consistent(a, a_legs, b, b_legs, favored, x, y)
   }
 }
+
+// The rules leave shippers no choice that would change a company's income.
+pub proof fn same_tolls_earn_the_same(
+  a: Network,
+  b: Network,
+  trades: [Trade],
+  favored: Company,
+  xs: [Shipment],
+  ys: [Shipment],
+  company: Company,
+) {
+  require differ_only_in_tolls(a, b), a.lines == b.lines
+  require are_shipped(a, trades, favored, xs), are_shipped(b, trades, favored, ys)
+  claim earned(xs, company) == earned(ys, company)
+
+  if trades.size > 0 {
+    last = trades.size - 1
+    same_tolls_earn_the_same(a, b, trades[..last], favored, xs[..last], ys[..last], company)
+    shippers_are_consistent(a, b, favored, xs[last], ys[last])
+    prove repriced(a, route_of(xs[last])) == repriced(b, route_of(xs[last]))
+    prove repriced(a, route_of(ys[last])) == route_of(ys[last])
+    prove repriced(b, route_of(ys[last])) == route_of(ys[last])
+    prove route_of(xs[last]) == route_of(ys[last])
+    prove tolls_due(xs[last], company) == tolls_due(ys[last], company)
+  }
+}
