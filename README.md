@@ -94,9 +94,20 @@ These hold for every map, network and set of tolls, whenever the code returns an
 - If the search from the first place finds a course, the one that's taken costs no more. The far end's is taken, turned round, exactly when it's the cheaper or the only one. If neither is found, the reason is the first place's.
 - `build` builds the course that the surveyor finds for the company whose turn it is, and charges that course's price.
 
+**Advice**
+- Each row of `advise` has the two incomes that the freight rules give at its toll.
+- The best toll earns exactly what's said. No toll from 0 to 999 earns more, and no lower one earns as much.
+- The leader, and only the leader, also gets a toll for after the reply, of which the same is true. The reply to each toll is the rival's best, of no change and every toll on each one of its lines, and of equally good ones it's the worst for the leader.
+- An appraisal's value is exactly the income that the works would add from this round through round 10, with each round's own leader and trades. No toll gives a new line a higher value, and no lower one as high a value.
+- The works are said to pay for themselves exactly when their value covers their price, and then in the first round in which the running sum does.
+- Any free and unbroken course, or bridge without a wharf, can be appraised, whatever the company's cash, and whether or not it has built in this turn.
+- `advise` and `appraise` change nothing in the session.
+
 ## What's only tested
 - The amounts of the prices, the transfer fee and the capital.
 - The map and the trades that a seed gives, and reading commands.
 - The surveyor's search from one end: that it finds a course, and that the course passes the places in order. Also that `survey` shows the course and the price that `build` then uses.
+- Which tolls get a row in `advise`, the shipments under "Then loses", and "You now earn". They're compared with trying every toll, on drawn positions. That the two commands ask about the lines or the course that you named is tested on examples.
+- That advice comes within five seconds. A script tries the slowest position that we found, in a crowded last round.
 - All that's printed. Each shipment's fare, route, "won", "lost by" and "lost a tie" are compared with a model that tries every journey, on drawn networks. A script audits each company's printed accounts through a whole game.
 - The computer. Its moves go through the same rules as a person's, so each is checked as it's made, and the program would stop with a panic if one were refused. Tests have it answer positions that are built at random, and check its tolls and wharves there.
