@@ -120,9 +120,6 @@ pub fn incomes_by_toll(
   var incomes = List<Incomes>()
   for toll in 0..max_toll + 1 {
     invariant incomes.size == toll
-    invariant every done: Toll {
-      if done < toll { trial.yields(trades, Posting { toll: done }, incomes[done]) }
-    }
 
     paid = table.map(found => bands.band_at(found, toll).value)
     sum = takings.total(paid, toll, 0)
@@ -228,14 +225,6 @@ fn best_reply_on(
     reply = current.map(band => band.up_to).min() else max_toll
     paid = current.map(band => band.value)
     incomes = takings.total(paid, toll, reply)
-    prove from <= reply
-    prove every lower: Toll {
-      if from <= lower <= reply {
-        every i, one in paid {
-          trial.foretells(trades[i], Posting { toll, rival_lines: [id], reply: lower }, one)
-        }
-      }
-    }
 
     proof takings.total_is_yielded(
       trial,
@@ -290,8 +279,6 @@ proof fn lower_reply_is_no_better(
   require incomes.rival == paid.sum(one => one.rival.due(higher))
   claim is_no_better_reply(trial, trades, posting, incomes)
 
-  prove every one in paid { one.rival.due(posting.reply) <= one.rival.due(higher) }
-  prove paid.sum(one => one.rival.due(posting.reply)) <= incomes.rival
   prove every shipments: [Shipment] {
     if trial.settles(trades, posting, shipments) {
       freight.earned(shipments, trial.company.rival()) <= incomes.rival
@@ -321,10 +308,6 @@ pub fn best_of(earnings: [Int]) -> Choice {
 
   var best = Choice { toll: 0, earnings: earnings[0] }
   for toll in 1..earnings.size {
-    invariant best.toll < toll and every done: Toll {
-      if done < toll { best.stands_against(done, earnings[done]) }
-    }
-
     if earnings[toll] > best.earnings { best = Choice { toll, earnings: earnings[toll] } }
   }
 

@@ -242,8 +242,6 @@ fn Trial.by_reply(self, trade: Trade, toll: Toll, id: LineId) -> List<Band<Takin
     @takings(trade, Posting { toll, rival_lines: [id], reply: max_toll }),
   )
   while bands.next_toll(found) is some(reply) {
-    invariant @has_seen_replies(trade, toll, id, found)
-
     bands.record(edit found, reply, @takings(trade, Posting { toll, rival_lines: [id], reply }))
   }
 
@@ -261,9 +259,6 @@ fn Trial.takings(self, trade: Trade, posting: Posting) -> Takings {
   }
 
   prove @posts(posting, priced)
-  prove shipment.trade == trade
-    and @allows(posting, shipment)
-    and @describes(posting, shipment, paid)
   paid
 }
 
@@ -272,9 +267,7 @@ fn share(shipment: Shipment, company: Company, tried: [LineId]) -> Share {
 
   var paid = Share { tons: shipment.trade.tons, fixed: 0, miles: 0 }
   :carried(route) = shipment.outcome else return paid
-  for at, leg in route {
-    invariant is_share(paid, shipment.trade.tons, route[..at], company, tried)
-
+  for leg in route {
     if leg.line is some(id) and leg.from.carrier == company {
       if tried.has(id) { paid.miles += 1 } else { paid.fixed += leg.price }
     }

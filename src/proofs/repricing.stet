@@ -52,14 +52,7 @@ proof fn route_stays_open(
 
   if route.size > 0 {
     route_stays_open(a, a_legs, b, b_legs, route[1..], route[0].to, destination)
-    leg_stays_open(a, b, route[0])
-    prove repriced(b, route)[1..] == repriced(b, route[1..])
   }
-}
-
-proof fn leg_stays_open(a: Network, b: Network, leg: Leg) {
-  require differ_only_in_tolls(a, b), is_open(a, leg)
-  claim is_open(b, repriced_leg(b, leg)), repriced_leg(a, leg) == leg
 }
 
 proof fn only_the_fare_changes(network: Network, route: [Leg]) {
@@ -77,13 +70,8 @@ proof fn one_route_is_older(a: Network, b: Network, first: [Leg], second: [Leg])
   claim first == repriced(a, second)
 
   if first.size > 0 {
-    prove repriced(a, second)[1..] == repriced(a, second[1..])
-    prove repriced(b, first)[1..] == repriced(b, first[1..])
-    prove repriced(a, first)[1..] == repriced(a, first[1..])
-    prove repriced(b, second)[1..] == repriced(b, second[1..])
     prove date_of(a, first[0]) == date_of(b, repriced_leg(b, first[0]))
     prove date_of(b, second[0]) == date_of(a, repriced_leg(a, second[0]))
-    prove first[0] == repriced_leg(a, second[0])
     one_route_is_older(a, b, first[1..], second[1..])
   }
 }
@@ -224,10 +212,6 @@ pub proof fn same_tolls_earn_the_same(
     last = trades.size - 1
     same_tolls_earn_the_same(a, b, trades[..last], favored, xs[..last], ys[..last], company)
     shippers_are_consistent(a, b, favored, xs[last], ys[last])
-    prove repriced(a, route_of(xs[last])) == repriced(b, route_of(xs[last]))
     prove repriced(a, route_of(ys[last])) == route_of(ys[last])
-    prove repriced(b, route_of(ys[last])) == route_of(ys[last])
-    prove route_of(xs[last]) == route_of(ys[last])
-    prove tolls_due(xs[last], company) == tolls_due(ys[last], company)
   }
 }

@@ -92,8 +92,6 @@ proof fn fare_follows_tolls(
     earlier = route[..route.size - 1]
     fare_follows_tolls(trial, first, a, second, b, earlier)
     leg_follows_tolls(trial, first, a, second, b, route[route.size - 1])
-    prove freight.repriced(a, route)[..route.size - 1] == freight.repriced(a, earlier)
-    prove freight.repriced(b, route)[..route.size - 1] == freight.repriced(b, earlier)
   }
 }
 
@@ -151,11 +149,9 @@ proof fn cargo_moves_for_a_saving(
   (before, after) = (freight.route_of(x), freight.route_of(y))
   fare_follows_tolls(trial, first, a, second, b, before)
   fare_follows_tolls(trial, second, b, first, a, after)
-  prove trial.rise(after, second, first) == -trial.rise(after, first, second)
   prove freight.sacrifice(b, x) == freight.sacrifice(a, x) + 2 * trial.rise(before, first, second)
   prove freight.sacrifice(b, y) == freight.sacrifice(a, y) + 2 * trial.rise(after, first, second)
   if trial.rise(after, first, second) >= trial.rise(before, first, second) {
-    prove before == freight.repriced(a, after)
     same_way_pays_the_same(trial, first, a, second, b, y, paid)
   }
 }
@@ -188,17 +184,6 @@ proof fn same_way_pays_the_same(
   claim trial.is_paid(second, y, paid)
 
   route = freight.route_of(y)
-  prove every leg in route {
-    if is_tried(leg, trial.company, trial.lines) {
-      leg.price == second.toll
-    } else if is_tried(leg, trial.company.rival(), second.rival_lines) {
-      leg.price == second.reply
-    } else {
-      freight.repriced_leg(a, leg) == leg
-    }
-  } by {
-    leg_follows_tolls(trial, second, b, first, a, leg)
-  }
 
   share_ignores_tolls(route, freight.repriced(a, route), trial.company, trial.lines)
   share_ignores_tolls(route, freight.repriced(a, route), trial.company.rival(), second.rival_lines)
