@@ -1,7 +1,7 @@
 # Notes
 
 ## Open questions about the spec
-None.
+- Should a `build` with no places stop if the line's price has changed since it was priced? The rival may have built across it, so that it needs a bridge. For now it goes ahead, and charges and prints what the course costs now, as typing all its sites would, and `undo` takes it back. That reads rule 10 as being about what `survey` shows at the time of building.
 
 ## Rules that must always hold
 1. Cargo takes a cheapest route of all that are open, counting tolls and transfers.
@@ -16,7 +16,9 @@ None.
 10. `build` builds exactly the course that `survey` shows, at the price shown.
 11. Advice comes true. If the move is made, and only what `advise` or `appraise` assumed follows, the accounts pay exactly its figures.
 12. No toll does better than the one that's called best. Of equally good tolls, the lowest is named.
-13. Asking for advice or an appraisal changes nothing in the game.
+13. Asking for advice or an appraisal changes nothing in the game. Remembering the line is all that `survey` and `appraise` change.
+14. A `build` with no places builds the course that the company last priced, or nothing.
+15. What the rival surveys or appraises never changes what a company builds.
 
 ## Other rules
 - The "network duel" is between two transport networks, at one terminal.
@@ -34,6 +36,8 @@ None.
 - They search no harder than that. An early stretch can make a later one dearer, or shut it out, so the course may not be the cheapest there is. Naming every site gets any course that's allowed.
 - If neither course is found, the message is about the one from the first place named.
 - Whichever course is taken, the line runs from the first place named to the last. It's printed, listed and aged for the tie rule in that direction.
+- A `build` with no places never looks for another course. If either company has since taken one of its miles, it's refused, and the message names the first such mile.
+- A company that has priced nothing is told to name two places even if its toll is bad too, as in `build at 1000`. `build at`, with no toll, always gets that answer.
 - "Lost by" and "lost a tie" compare the fare with the loser's cheapest route over its own lines alone. A smaller cut may win it part of a mixed route.
 - `advise` has a row for each toll at which a pound more would make a shipment change its route or stay home, and one for 999. A shipment is listed under "Then loses" whenever its route changes, even if it still pays the company something, so it may be in several rows.
 - The reply that `advise` assumes may be any toll from 0 to 999, on any one of the rival's lines. It's assumed whoever runs the rival, though the computer may really change several tolls, or build.
