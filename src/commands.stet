@@ -12,6 +12,7 @@ pub type Command =
   | accounts(round: Int?)
   | survey(places: List<Site>)
   | build(places: List<Site>, toll: Toll)
+  | build_priced(toll: Toll?)  // none if it's a bad toll, which only matters once a line is priced
   | wharf(Site)
   | toll(LineId, Toll)
   | toll_all(Toll)
@@ -45,6 +46,8 @@ pub fn parse(built: Network, typed: Str) -> Command {
     ["accounts"] => :accounts(none)
     ["accounts", round] => :accounts(round.to_int() else fail Mistake.bad_round)
     ["survey", ..] => :survey(parse_places(built, words[1..]))
+    ["build"] => :build_priced(default_toll)
+    ["build", "at", toll] => :build_priced(parse_toll(toll) catch _ { none })
     ["build", .., "at", toll] =>
       :build(parse_places(built, words[1..words.size - 2]), parse_toll(toll))
     ["build", ..] => :build(parse_places(built, words[1..]), default_toll)

@@ -18,6 +18,8 @@ pub type Session {
   turn_start: Game,
   // Kept as text, since the margin that a shipment was lost by depends on that round's tolls.
   printed_accounts: List<Text> = [],
+  // The course that survey or appraise last printed for each company. Undo leaves it alone.
+  last_priced: Map<Company, List<Site>> = Map(),
   has_quit: Bool = false,
 }
   // Undo never goes back into an earlier turn.
@@ -86,8 +88,9 @@ fn Session.obey(edit self, command: Command) -> Text {
   // Only `done` ends a turn, and looking at the game never changes it.
   claim (turns_ended(@duel) > turns_ended(old @duel)) == (command is :done)
   claim if command is :show(_) | :accounts(_) | :survey(_) | :quit { identical(@duel, old @duel) }
-  claim if command is :advise(_) | :advise_all | :appraise_line(_) | :appraise_wharf(_) {
-    identical(self, old self)
+  claim if command is :advise(_) | :advise_all | :appraise_wharf(_) { identical(self, old self) }
+  claim if command is :survey(_) | :appraise_line(_) {
+    identical(self, Session { ..old self, last_priced: @last_priced })
   }
 
   // After `done`, play stops at the next turn that's a person's, or at the end of the duel.
@@ -107,8 +110,12 @@ fn Session.obey(edit self, command: Command) -> Text {
   match command {
     :show(page) => @show(page)
     :accounts(round) => @accounts(round else @duel.accounts.size)
-    :survey(places) => @describe(@course_through(places))
+    :survey(places) => @quote(@course_through(places))
     :build(places, toll) => @play(:line(@course_through(places), toll)) + @cash_left()
+    :build_priced(toll) => {
+      course = @last_priced.get(@duel.mover()) else fail Mistake.too_few_places
+      @play(:line(course, toll else fail Mistake.bad_toll)) + @cash_left()
+    }
     :wharf(site) => @play(:wharf(site)) + @cash_left()
     :toll(id, toll) => @play(:toll(id, toll))
     :toll_all(toll) => @own_lines().map(id => @play(:toll(id, toll))).join("")
@@ -116,7 +123,8 @@ fn Session.obey(edit self, command: Command) -> Text {
     :advise_all => @advise(@own_lines())
     :appraise_line(places) => {
       course = @course_through(places)
-      @describe(course) + reports.valuation(appraisal.of_line(@duel, course))
+      appraised = appraisal.of_line(@duel, course)
+      @quote(course) + reports.valuation(appraised)
     }
     :appraise_wharf(site) => "It would cost {pounds(network.wharf_cost)}.\n"
       + reports.valuation(appraisal.of_wharf(@duel, site))
@@ -165,7 +173,9 @@ fn Session.course_through(self, places: [Site]) -> List<Site> {
   survey.course_through(@duel.network, @duel.mover(), places)
 }
 
-fn Session.describe(self, course: [Site]) -> Text {
+// Describes a course and its price, and remembers it for a `build` with no places.
+fn Session.quote(edit self, course: [Site]) -> Text {
+  @last_priced[@duel.mover()] = course
   "{course.map(site => site_name(site)).join(" ")}\n"
     + "It would cost {reports.estimate(@duel.network, @duel.mover(), course)}.\n"
 }

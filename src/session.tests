@@ -188,11 +188,19 @@ test "help doesn't promise the cheapest line, since naming one more place may co
   expect not sitting.answer("help").contains("cheapest line")
 }
 
-// Asks a question, which has to leave the whole session as it was.
+// The course that a reply to survey or appraise begins with, if it has one.
+fn printed_course(reply: Str) -> List<Site>? {
+  [course, estimate, ..] = reply.lines() else return none
+  if estimate.starts_with("It would cost") { fixtures.sites(course) } else { none }
+}
+
+// Asks a question, which has to leave the whole session as it was, except that a course that it
+// prints is remembered.
 fn Session.ask(edit self, typed: Str) -> List<Text> {
-  before = copy self
+  var expected = copy self
   reply = @answer(typed)
-  expect self == before
+  if printed_course(reply) is some(course) { expected.last_priced[@duel.mover()] = course }
+  expect self == expected
   reply.lines().map(line => Text(line))
 }
 
@@ -435,6 +443,115 @@ test "both commands answer in a game against the computer" {
     == "At a toll of 14 it would add £8,190 by round 10, and pay for itself in round 3."
 }
 
+const name_places = "Name at least two places, as in: build Ashby Burslem"
+const one_a_turn = "You can build one line a turn. Type undo to choose another."
+
+fn Session.newest_course(self) -> Text {
+  line = @duel.network.lines.last() else panic("a line has been built")
+  line.course.map(site => site_name(site)).join(" ")
+}
+
+test "build with no places builds the surveyed course, as the turn's one line" {
+  var sitting = two_people(1, "survey j5 j4 k4 l4 m4 n4 n5 n6")
+  expect sitting.answer("build")
+    == "Canal builds C1, Goole - Elland, at a toll of 10.\n"
+      + "  It costs £1,900 for 7 miles, 1 lock.\nThat leaves £4,100.\n"
+  expect sitting.newest_course() == "j5 j4 k4 l4 m4 n4 n5 n6"
+  expect sitting.ask(each("build at 12", "build A C")) == [one_a_turn]
+}
+
+test "an appraisal replaces the last priced line, and its toll isn't used" {
+  var sitting = two_people(1, "survey A C; appraise Hythe Elland Goole")
+  expect sitting.ask("build at 1000") == ["A toll is a whole number of pounds, from 0 to 999."]
+  cost = "  It costs £2,400 for 7 miles, 2 locks.\nThat leaves £3,600.\n"
+  expect sitting.answer("build")
+    == "Canal builds C1, Hythe - Elland - Goole, at a toll of 10.\n{cost}"
+  _ = sitting.answer("undo")
+  expect sitting.answer("BUILD AT 14")
+    == "Canal builds C1, Hythe - Elland - Goole, at a toll of 14.\n{cost}"
+  expect sitting.newest_course() == "n8 n7 n6 m6 m5 l5 k5 j5"
+}
+
+test "a company that has priced nothing is asked for places, whatever its rival has priced" {
+  var sitting = two_people(1, each("", "survey A A", "build G E", "survey G E; done"))
+  expect sitting.ask(each("build", "build at 8", "build at 1000")) == [name_places]
+}
+
+test "one place is too few, even after a survey" {
+  var sitting = two_people(1, "survey G E")
+  expect sitting.ask(each("build A", "build A at 8", "build at")) == [name_places]
+}
+
+test "each company keeps its own line, through mistakes, other builds and later turns" {
+  var sitting = two_people(1, "survey G E; survey A zz; appraise A A; build B C at 9")
+  expect sitting.ask("build") == [one_a_turn]
+  _ = sitting.answer_all("done; survey A D; done")
+  expect sitting.answer("build at 7")
+    == "Road builds R1, Ashby - Dudley, at a toll of 7.\n"
+      + "  It costs £1,200 for 4 miles, 2 cuttings.\nThat leaves £4,800.\n"
+  _ = sitting.answer("done")
+  expect sitting.answer("build at 13")
+    == "Canal builds C2, Goole - Elland, at a toll of 13.\n"
+      + "  It costs £1,500 for 5 miles, 1 lock.\nThat leaves £3,300.\n"
+  _ = sitting.answer("done")
+  expect sitting.ask("build") == ["There's already a line between j5 and k5."]
+}
+
+test "a company can save up for the line that it priced" {
+  var sitting = two_people(1, "build G E H at 14; survey D A B C F; done; done; done")
+  expect sitting.ask("build at 12") == ["That costs £6,600, and you have £4,678."]
+  _ = sitting.answer("done")
+  expect sitting.ask("build at 12") == ["That costs £6,600, and you have £5,756."]
+  _ = sitting.answer_all("done; done; done")
+  expect sitting.answer("build at 12")
+    == "Canal builds C2, Dudley - Ashby - Burslem - Cromford - Frome, at a toll of 12.\n"
+      + "  It costs £6,600 for 23 miles, 4 locks.\nThat leaves £234.\n"
+}
+
+test "neither undo nor appraising a wharf changes the last priced line" {
+  var sitting = two_people(1, "survey A C; done; build G E at 12; done; done; survey k4 k7; undo")
+  cost = "  It costs £1,500 for 3 miles, 1 lock, 1 bridge.\nThat leaves £4,500.\n"
+  expect sitting.answer("build at 6") == "Canal builds C1, k4 - k7, at a toll of 6.\n{cost}"
+  expect sitting.ask("appraise wharf k5") == ["It would cost £300.", "It would add nothing."]
+  _ = sitting.answer("undo")
+  expect sitting.answer("build at 7") == "Canal builds C1, k4 - k7, at a toll of 7.\n{cost}"
+}
+
+test "tolls and advice don't change the last priced line" {
+  var sitting = two_people(1, "build G E H at 14; done; done; done")
+  _ = sitting.answer_all("appraise F E; toll C1 6; appraise F E; advise C1")
+  expect sitting.answer("build at 9")
+    == "Canal builds C2, Frome - Elland, at a toll of 9.\n"
+      + "  It costs £1,700 for 6 miles, 1 lock.\nThat leaves £2,978.\n"
+  expect sitting.ask("advise C2").last()
+    == "A toll of 11 is best, and earns £594. You now earn £570."
+}
+
+test "the computer's turns don't change the last priced line" {
+  var sitting = Session(game.generate(1), [:canal])
+  expect sitting.answer_all("build G E H at 14; appraise A D; done").contains("Road builds R2")
+  expect sitting.answer("build at 11")
+    == "Canal builds C2, Ashby - Dudley, at a toll of 11.\n"
+      + "  It costs £1,800 for 4 miles, 2 locks.\nThat leaves £2,388.\n"
+}
+
+test "a priced line that the rival has since crossed keeps its course, and pays for the bridge" {
+  var sitting = coal_session()
+  expect sitting.answer("survey A B") == "b2 c2 d2\nIt would cost £400 for 2 miles.\n"
+  _ = sitting.answer_all("done; build c2 c3; done; done")
+  expect sitting.answer("build")
+    == "Canal builds C1, Ashby - Burslem, at a toll of 10.\n"
+      + "  It costs £800 for 2 miles, 1 bridge.\nThat leaves £5,200.\n"
+  expect sitting.newest_course() == "b2 c2 d2"
+  expect sitting.duel.network.bridges == fixtures.sites("c2")
+}
+
+test "a priced line that has since lost a mile is refused, and no way round is built" {
+  var sitting = coal_session()
+  _ = sitting.answer_all("survey A B; done; build d2 c2; done; done")
+  expect sitting.ask("build") == ["There's already a line between c2 and d2."]
+}
+
 test "old accounts don't change with the tolls" {
   var sitting = coal_session()
   _ = sitting.answer_all("build A B; done; build A B; done")
@@ -495,7 +612,8 @@ test "a refusal or a survey explains itself, and changes nothing" {
 const phrases = [
   "done", "done", "done", "undo", "forecast", "map", "lines", "cargo", "cash", "rules", "help",
   "accounts", "build A B", "build c1 c3 at 0", "build A E F B at 3", "wharf c2", "toll all 7",
-  "toll C1 999", "advise all", "advise C1", "appraise A F", "appraise wharf c2",
+  "toll C1 999", "advise all", "advise C1", "appraise A F", "appraise wharf c2", "build",
+  "build at",
 ]
 
 test "whatever is typed, the answer is whole lines" (script: List<(u8, Text?)>) {
