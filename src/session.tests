@@ -552,6 +552,62 @@ test "a priced line that has since lost a mile is refused, and no way round is b
   expect sitting.ask("build") == ["There's already a line between c2 and d2."]
 }
 
+// Anything that a person might do between pricing a line and building it. Lines are drawn among a
+// few sites, so that they often cross and take each other's miles.
+fn draw_command(edit rng: random.Rng) -> Text {
+  sites = fixtures.sites("b2 c2 d2 b3 c3 d3 c4")
+  places = List.filled_by(rng.between(1, 3), _ => site_name(sites[rng.below(sites.size)])).join(" ")
+  choices: List<Text> = [
+    "survey {places}",
+    "survey {places}",
+    "appraise {places}",
+    "build {places}",
+    "done",
+    "done",
+    "undo",
+    "wharf c2",
+    "appraise wharf c2",
+    "toll all 3",
+    "advise all",
+  ]
+  choices[rng.below(choices.size)]
+}
+
+test "build with no places is the same as naming each site last printed for the company" (
+  seed: u64,
+) {
+  var rng = random.new(seed), sitting = coal_session()
+  var printed: [List<Site>; 2] = [[], []]
+  for _ in 0..40 {
+    if sitting.is_finished() { return }
+    company = Int(sitting.duel.mover())
+    if rng.chance(0.7) {
+      reply = sitting.answer(draw_command(edit rng))
+      if printed_course(reply) is some(course) { printed[company] = course }
+      continue
+    }
+
+    course = printed[company]
+    toll = ["", "at 0", "at 14", "at 999", "at 1000"][rng.below(5)]
+    before = copy sitting
+    var by_hand = copy sitting
+    in_full = by_hand.answer("build {course.map(site => site_name(site)).join(" ")} {toll}")
+    reply = sitting.answer("build {toll}")
+
+    // Named sites would send the surveyor round a mile that's taken, and the short form never does.
+    obstacle = before.duel.network.obstacle_to_line(course)
+    if obstacle is some(:mile_taken(from, to)) and toll != "at 1000" {
+      taken = "There's already a line between {site_name(from)} and {site_name(to)}.\n"
+      expect reply == if before.duel.has_built_line { "{one_a_turn}\n" } else { taken }
+      expect sitting == before
+    } else {
+      expect reply == in_full and sitting == by_hand
+      expect reply.contains(" builds ") or sitting == before
+      if course.is_empty() { expect reply == "{name_places}\n" }
+    }
+  }
+}
+
 test "old accounts don't change with the tolls" {
   var sitting = coal_session()
   _ = sitting.answer_all("build A B; done; build A B; done")
