@@ -25,6 +25,18 @@ The road company replies, the cargo moves, and the accounts have rows such as th
 
 Worth, Fare and "lost by" are pounds a ton, and "won" is the tolls on the whole shipment. Now `toll C1 12` would win the grain back. Type `help` for all the commands.
 
+## Building the line that you last priced
+`build` with no places builds the course that `survey` or `appraise` last printed for your company, site for site and in that direction. So the turn above could begin:
+
+    survey Goole Elland Hythe
+    build at 14
+
+Plain `build` uses a toll of 10, whatever toll an appraisal named. Either form is the turn's one line.
+
+Each company has its own last priced line, and keeps it from turn to turn until it prices another, so you can save up first. Nothing else replaces or clears it, not even `undo` or building it.
+
+You pay what the course costs when you build it. That can differ from the price that you saw, as when your rival has since crossed it and it needs a bridge. If one of its miles has been taken, `build` says so and builds nothing.
+
 ## Asking for advice
 Two commands do the sums for you. Neither changes anything in the game, and of equally good tolls, both name the lowest.
 

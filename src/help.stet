@@ -10,6 +10,7 @@ pub fn command_list() -> Text {
   """
     survey A c4 B   price a line through these places, in this order
     build A B at 8  build that line, at this toll (or {default_toll}, if you leave it out)
+    build at 8      build the line that you last priced (or just build, for a toll of {default_toll})
     wharf c4        add a wharf at a bridge
     toll C1 12      set a line's toll, in pounds a ton for each mile
     toll all 12     set the toll on all your lines
@@ -24,6 +25,8 @@ pub fn command_list() -> Text {
     The surveyor takes the cheapest way from each place to the next. It tries that from
     both ends, and keeps the cheaper course, or the one from your first place if they
     cost the same. That still may not be the cheapest there is, so try naming more places.
+    With no places, build takes the course that survey or appraise last printed for you,
+    even in an earlier turn, and charges what that course costs now.
     Advice uses this round's cargo and leader, with everything else as it stands. Each row
     is a toll at which a pound more would move the cargo that it names. If you lead, it also
     names the best toll once your rival has made its best change to one line's toll, or none.

@@ -38,6 +38,20 @@ test "help says how a course is chosen, and that it may not be the cheapest" {
     )
 }
 
+test "help explains build with no places" {
+  expect command_list()
+    .words()
+    .list()
+    .join(" ")
+    .contains(
+      each(
+        "build at 8 build the line that you last priced (or just build, for a toll of 10)",
+        "the course that survey or appraise last printed for you, even in an earlier turn",
+        "charges what that course costs now",
+      )
+    )
+}
+
 test "help explains advise and appraise, and what they assume" {
   expect command_list()
     .words()
