@@ -38,7 +38,7 @@ Each company has its own last priced line, and keeps it from turn to turn until 
 You pay what the course costs when you build it. That can differ from the price that you saw, as when your rival has since crossed it and it needs a bridge. If one of its miles has been taken, `build` says so and builds nothing.
 
 ## Asking for advice
-Two commands do the sums for you. Neither changes anything in the game, and of equally good tolls, both name the lowest.
+Two commands do the sums for you. Neither changes anything in the game, though an appraised line is remembered for `build`. Of equally good tolls, both name the lowest.
 
 **`advise C1`**, `advise C1 C2` or `advise all` tries each toll from 0 to 999 on those lines of yours, the same on all. It uses this round's cargo and leader, with everything else as it stands. For the road, it might print:
 
@@ -104,7 +104,9 @@ These hold for every map, network and set of tolls, whenever the code returns an
 **Courses**
 - Naming the same places in reverse order never changes a line's price, or whether a course is found.
 - If the search from the first place finds a course, the one that's taken costs no more. The far end's is taken, turned round, exactly when it's the cheaper or the only one. If neither is found, the reason is the first place's.
-- `build` builds the course that the surveyor finds for the company whose turn it is, and charges that course's price.
+- Given places, `build` builds the course that the surveyor finds for the company whose turn it is, and charges that course's price.
+- With no places, `build` builds that company's last priced course, at the toll given and for what the course costs now, exactly when the rules allow that move. Otherwise, or if the company has priced nothing, it's refused and changes nothing.
+- Neither company starts with a priced line. A survey or a line's appraisal that isn't refused makes the surveyor's course the company's last priced line, and changes nothing else. No other command changes that line, and nor does anything that the rival does.
 
 **Advice**
 - Each row of `advise` has the two incomes that the freight rules give at its toll.
@@ -113,12 +115,13 @@ These hold for every map, network and set of tolls, whenever the code returns an
 - An appraisal's value is exactly the income that the works would add from this round through round 10, with each round's own leader and trades. No toll gives a new line a higher value, and no lower one as high a value.
 - The works are said to pay for themselves exactly when their value covers their price, and then in the first round in which the running sum does.
 - Any free and unbroken course, or bridge without a wharf, can be appraised, whatever the company's cash, and whether or not it has built in this turn.
-- `advise` and `appraise` change nothing in the session.
+- `advise` and `appraise wharf` change nothing in the session. Appraising a line changes only the company's last priced line.
 
 ## What's only tested
 - The amounts of the prices, the transfer fee and the capital.
 - The map and the trades that a seed gives, and reading commands.
 - The surveyor's search from one end: that it finds a course, and that the course passes the places in order. Also that `survey` shows the course and the price that `build` then uses.
+- That the course that `survey` or `appraise` prints is the one that's remembered, the toll of 10, and the messages of a `build` with no places. In drawn games, it's compared with typing every site of the course that was last printed.
 - Which tolls get a row in `advise`, the shipments under "Then loses", and "You now earn". They're compared with trying every toll, on drawn positions. That the two commands ask about the lines or the course that you named is tested on examples.
 - That advice comes within five seconds. A script tries the slowest position that we found, in a crowded last round.
 - All that's printed. Each shipment's fare, route, "won", "lost by" and "lost a tie" are compared with a model that tries every journey, on drawn networks. A script audits each company's printed accounts through a whole game.

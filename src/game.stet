@@ -170,7 +170,7 @@ pub fn Game.cost_of(self, move: Move) -> Int {
   }
 }
 
-spec fn Game.allows(self, move: Move) -> Bool {
+pub spec fn Game.allows(self, move: Move) -> Bool {
   is_in_order = match move {
     :line(course, _) => not @has_built_line and @network.has_room_for_line(course)
     :wharf(site) => @network.has_room_for_wharf(site)

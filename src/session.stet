@@ -33,6 +33,11 @@ pub type Session {
       )
   }
   claim every method { @people == old @people }
+  // Nothing that a company does changes its rival's last priced line.
+  claim every method {
+    @last_priced.get((old @duel).mover().rival())
+      == (old @last_priced).get((old @duel).mover().rival())
+  }
 
 spec fn turns_ended(duel: Game) -> Int {
   2 * duel.accounts.size + if duel.is_leaders_turn { 0 } else { 1 }
@@ -52,6 +57,7 @@ table Snag    | message: Str {
 
 pub fn Session.new(take duel: Game, people: [Company]) -> Session {
   claim identical(result.duel, duel), identical(result.turn_start, duel), result.people == people
+  claim result.last_priced.is_empty()
 
   Session { duel, people, turn_start: duel }
 }
@@ -104,6 +110,32 @@ fn Session.obey(edit self, command: Command) -> Text {
       @duel.network.lines == before.network.lines + [network.Line { owner, course, toll }]
         and @duel.exact_cash(owner)
           == before.exact_cash(owner) - before.network.price_of_line(owner, course)
+    }
+  }
+
+  // A survey or an appraisal remembers the surveyor's course for the mover. Nothing else changes
+  // what's remembered, and nor does one that's refused.
+  claim if command is :survey(places) | :appraise_line(places) and succeeds {
+    survey.course_through((old @duel).network, (old @duel).mover(), places) returns course
+      and @last_priced.get((old @duel).mover()) == course
+  } else {
+    identical(@last_priced, old @last_priced)
+  }
+
+  // With no places, `build` builds the mover's last priced course whenever the rules allow it, and
+  // otherwise changes nothing. What the rival has priced has no part in this.
+  claim if command is :build_priced(asked) {
+    (before, owner) = (old @duel, (old @duel).mover())
+    if (old @last_priced).get(owner) is some(course)
+        and asked is some(toll)
+        and before.allows(:line(course, toll)) {
+      succeeds
+        and @duel.network.lines == before.network.lines + [network.Line { owner, course, toll }]
+        and @duel.has_built_line
+        and @duel.exact_cash(owner)
+          == before.exact_cash(owner) - before.network.price_of_line(owner, course)
+    } else {
+      fails and identical(self, old self)
     }
   }
 

@@ -31,6 +31,7 @@ yes done | head -n 10 > idle
 "$PROGRAM" --seed 18446744073709551615 --play road < idle | tail -n 1 | grep -q 'Canal company wins'
 
 # A million places and bytes that aren't text are refused, and a course over every site is surveyed.
+# A build with no places then finds that course too dear.
 {
   printf build
   yes ' A' | head -n 1000000 | tr -d '\n'
@@ -40,7 +41,10 @@ yes done | head -n 10 > idle
     for (row = 1; row <= 9; row++)
       for (i = 0; i < 15; i++) printf " %c%d", 97 + (row % 2 ? i : 14 - i), row
   }'
+  printf '\nbuild\n'
 } | "$PROGRAM" --seed 1 > out
 grep -q 'No free course' out
 grep -q "That isn't a command" out
 grep -q 'for 134 miles' out
+price=$(sed -n 's/^It would cost \(.*\) for 134 miles.*/\1/p' out)
+grep -q "^That costs $price, and you have" out
