@@ -232,6 +232,8 @@ fn Session.play(edit self, move: Move) -> Text {
 }
 
 fn Session.end_turn(edit self) -> Text {
+  claim identical(@turn_start, @duel), turns_ended(@duel) == turns_ended(old @duel) + 1
+
   round = @duel.round()
   @duel.end_turn()
   @turn_start = @duel
@@ -245,6 +247,7 @@ fn Session.end_turn(edit self) -> Text {
 fn Session.begin_turn(edit self) -> Text {
   claim @duel.is_over() or @people.has(@duel.mover())
   claim has_no_persons_turn(old @people, turns_ended(old @duel), turns_ended(@duel))
+  claim if identical(old @turn_start, old @duel) { identical(@turn_start, @duel) }
 
   var news = ""
   while not @duel.is_over() {
