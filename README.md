@@ -78,7 +78,9 @@ The value is your income with the works, less your income without them, from thi
 **The computer** values each line that it considers by the most that it could charge there, so it goes for bottlenecks. It undercuts you where that pays when it has the last word, on several lines at once if need be. When it leads, it guards against a reply that changes one toll at a time. It doesn't try every set of tolls, so it can be outpriced.
 
 ## What's proved
-These hold for every map, network and set of tolls, whenever the code returns an answer. That it always does is only tested. The proofs are about the moves that the game is given and the accounts that it keeps. They stop short of what's typed and what's printed.
+These hold for every map, network and set of tolls, whenever the program gives an answer. That it never crashes or hangs is only tested.
+
+The proofs cover the game's rules and its accounts, and not what's typed or printed. Unless a rule below says so, it's only tested that a command asks the game for the move or the advice that you meant.
 
 **Freight**
 - Cargo that moves takes an unbroken route over lines that exist, at their posted tolls, and changes carriers only at wharves. No other route is cheaper.
@@ -95,7 +97,7 @@ These hold for every map, network and set of tolls, whenever the code returns an
 **Building and turns**
 - A line runs from neighbor to neighbor and passes no site twice, and a mile holds one line.
 - Wherever the two companies meet outside a town, there's a bridge. Every town has a wharf, and any other wharf is at a bridge.
-- A move is accepted exactly when the company can pay for it, and it's the turn's first line on a free and unbroken course, a wharf at a bridge that has none, or a toll on the company's own line. It then changes no other line, toll or wharf.
+- There are three moves: the turn's one line, on a free and unbroken course; a wharf, at a bridge that has none; and a toll, on the company's own line. The game accepts any of these that the company can pay for, and nothing else. A move changes no other line, toll or wharf.
 - A refused move changes nothing, and no move changes the rival's cash, lines or tolls.
 - The companies start with equal capital and no lines, and the duel lasts ten rounds. The canal leads the odd rounds and the road the even ones, and each has one turn in a round.
 - `done` is the only command that ends a turn, and play then stops at the next turn that's a person's. The commands that show something, and `survey`, leave the game as it is.
@@ -103,19 +105,20 @@ These hold for every map, network and set of tolls, whenever the code returns an
 
 **Courses**
 - Naming the same places in reverse order never changes a line's price, or whether a course is found.
-- If the search from the first place finds a course, the one that's taken costs no more. The far end's is taken, turned round, exactly when it's the cheaper or the only one. If neither is found, the reason is the first place's.
-- Given places, `build` builds the course that the surveyor finds for the company whose turn it is, and charges that course's price.
+- The surveyor searches from both ends, and takes the cheaper course, or the only one found. At the same price, it takes the one from the first place named. If neither search finds one, it says why the search from the first place failed.
+- When a `build` with places goes ahead, it builds the surveyor's course for that company, and charges that course's price. That it goes ahead whenever the rules allow is only tested.
 - With no places, `build` builds that company's last priced course, at the toll given and for what the course costs now, exactly when the rules allow that move. Otherwise, or if the company has priced nothing, it's refused and changes nothing.
 - Neither company starts with a priced line. A survey or a line's appraisal that isn't refused makes the surveyor's course the company's last priced line, and changes nothing else. No other command changes that line, and nor does anything that the rival does.
 
 **Advice**
 - Each row of `advise` has the two incomes that the freight rules give at its toll.
 - The best toll earns exactly what's said. No toll from 0 to 999 earns more, and no lower one earns as much.
-- The leader, and only the leader, also gets a toll for after the reply, of which the same is true. The reply to each toll is the rival's best, of no change and every toll on each one of its lines, and of equally good ones it's the worst for the leader.
-- An appraisal's value is exactly the income that the works would add from this round through round 10, with each round's own leader and trades. No toll gives a new line a higher value, and no lower one as high a value.
+- The leader, and only the leader, also gets the toll that's best in the same way once the rival has replied. The reply is the change to one line's toll, or no change, that earns the rival most. Of equally good replies, it's the worst for the leader.
+- An appraisal's value is exactly the income that the works would add from this round through round 10, if all posted tolls stay and nothing else is built. Each round has its own leader. That it counts the trades that open in later rounds is only tested.
+- No toll gives a new line a higher value than the one that's named, and no lower toll gives as high a value.
 - The works are said to pay for themselves exactly when their value covers their price, and then in the first round in which the running sum does.
 - Any free and unbroken course, or bridge without a wharf, can be appraised, whatever the company's cash, and whether or not it has built in this turn.
-- `advise` and `appraise wharf` change nothing in the session. Appraising a line changes only the company's last priced line.
+- `advise` and `appraise wharf` change nothing. Appraising a line changes only the company's last priced line.
 
 ## What's only tested
 - The amounts of the prices, the transfer fee and the capital.
