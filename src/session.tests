@@ -546,6 +546,41 @@ test "a priced line that the rival has since crossed keeps its course, and pays 
   expect sitting.duel.network.bridges == fixtures.sites("c2")
 }
 
+fn price_rise(quoted: Str, now: Str) -> Text {
+  "That line was priced at {quoted}, and would now cost {now}. Price it again first."
+}
+
+test "a priced line that the computer has since crossed is refused until it's priced again" {
+  var sitting = Session(game.generate(5), [:canal])
+  _ = sitting.answer_all("survey A B; done")
+  refusal = "That line was priced at £1,200, and would now cost £1,600. Price it again first."
+  expect sitting.ask("build") == [refusal]
+  _ = sitting.answer("undo")
+  expect sitting.ask("build") == [refusal]
+  expect sitting.answer_all("appraise A B; build at 9")
+    .ends_with("  It costs £1,600 for 6 miles, 1 bridge.\nThat leaves £4,400.\n")
+}
+
+test "a priced line that undo has made dearer is refused, and one that's cheaper is built" {
+  var sitting = two_people(1, "build h4 h5; survey g5 h5 i5; undo")
+  expect sitting.ask("build") == [price_rise("£400", "£1,900")]
+  expect sitting.ask("survey g5 h5 i5")[1] == "It would cost £1,900 for 2 miles, 1 tunnel."
+  _ = sitting.answer_all("build h4 h5; done; done; done")
+  expect sitting.answer("build at 8")
+    == "Canal builds C2, g5 - i5, at a toll of 8.\n  It costs £400 for 2 miles.\nThat leaves £3,900.\n"
+}
+
+test "a higher price is reported after a bad toll, a second line or a taken mile, and before cash" {
+  var sitting = two_people(1, "appraise G E; done; build k4 k5 k6; done; done")
+  expect sitting.ask("build at 1000") == ["A toll is a whole number of pounds, from 0 to 999."]
+  expect sitting.answer("build B C D A at 999").ends_with("That leaves £1,000.\n")
+  expect sitting.ask("build") == [one_a_turn]
+  _ = sitting.answer("done")
+  expect sitting.ask("build") == [price_rise("£1,500", "£1,900")]
+  _ = sitting.answer_all("done; build l5 m5; done; done")
+  expect sitting.ask("build") == ["There's already a line between l5 and m5."]
+}
+
 test "a priced line that has since lost a mile is refused, and no way round is built" {
   var sitting = coal_session()
   _ = sitting.answer_all("survey A B; done; build d2 c2; done; done")
