@@ -12,14 +12,17 @@ import ./network { LineId, Obstacle }
 import ./reports { pounds }
 import ./survey { Impasse }
 
+// A course, and what it would have cost when survey or appraise printed it.
+data Quote { course: List<Site>, price: Int }
+
 pub type Session {
   duel: Game,
   people: List<Company>,  // The computer runs any other company.
   turn_start: Game,
   // Kept as text, since the margin that a shipment was lost by depends on that round's tolls.
   printed_accounts: List<Text> = [],
-  // The course that survey or appraise last printed for each company. Undo leaves it alone.
-  last_priced: Map<Company, List<Site>> = Map(),
+  // What survey or appraise last quoted each company. Undo leaves it alone.
+  last_priced: Map<Company, Quote> = Map(),
   has_quit: Bool = false,
 }
   // Undo never goes back into an earlier turn.
@@ -113,11 +116,13 @@ fn Session.obey(edit self, command: Command) -> Text {
     }
   }
 
-  // A survey or an appraisal remembers the surveyor's course for the mover. Nothing else changes
-  // what's remembered, and nor does one that's refused.
+  // A survey or an appraisal remembers the surveyor's course for the mover, and its price. Nothing
+  // else changes what's remembered, and nor does one that's refused.
   claim if command is :survey(places) | :appraise_line(places) and succeeds {
     survey.course_through((old @duel).network, (old @duel).mover(), places) returns course
-      and @last_priced.get((old @duel).mover()) == course
+      and @last_priced.get((old @duel).mover()) is some(quoted)
+      and quoted.course == course
+      and quoted.price == (old @duel).network.price_of_line((old @duel).mover(), course)
   } else {
     identical(@last_priced, old @last_priced)
   }
@@ -126,7 +131,7 @@ fn Session.obey(edit self, command: Command) -> Text {
   // otherwise changes nothing. What the rival has priced has no part in this.
   claim if command is :build_priced(asked) {
     (before, owner) = (old @duel, (old @duel).mover())
-    if (old @last_priced).get(owner) is some(course)
+    if (old @last_priced).get(owner) is some(Quote { course, .. })
         and asked is some(toll)
         and before.allows(:line(course, toll)) {
       succeeds
@@ -139,14 +144,21 @@ fn Session.obey(edit self, command: Command) -> Text {
     }
   }
 
+  // Whatever has happened since, it never costs the company more than it was quoted.
+  claim if command is :build_priced(_) and succeeds {
+    owner = (old @duel).mover()
+    (old @last_priced).get(owner) is some(quoted)
+      and (old @duel).exact_cash(owner) - @duel.exact_cash(owner) <= quoted.price
+  }
+
   match command {
     :show(page) => @show(page)
     :accounts(round) => @accounts(round else @duel.accounts.size)
     :survey(places) => @quote(@course_through(places))
     :build(places, toll) => @play(:line(@course_through(places), toll)) + @cash_left()
     :build_priced(toll) => {
-      course = @last_priced.get(@duel.mover()) else fail Mistake.too_few_places
-      @play(:line(course, toll else fail Mistake.bad_toll)) + @cash_left()
+      quoted = @last_priced.get(@duel.mover()) else fail Mistake.too_few_places
+      @play(:line(quoted.course, toll else fail Mistake.bad_toll)) + @cash_left()
     }
     :wharf(site) => @play(:wharf(site)) + @cash_left()
     :toll(id, toll) => @play(:toll(id, toll))
@@ -205,11 +217,13 @@ fn Session.course_through(self, places: [Site]) -> List<Site> {
   survey.course_through(@duel.network, @duel.mover(), places)
 }
 
-// Describes a course and its price, and remembers it for a `build` with no places.
+// Describes a course and its price, and remembers both for a `build` with no places.
 fn Session.quote(edit self, course: [Site]) -> Text {
-  @last_priced[@duel.mover()] = course
+  builder = @duel.mover()
+  price = @duel.network.works_for(builder, course).cost(builder)
+  @last_priced[builder] = Quote { course, price }
   "{course.map(site => site_name(site)).join(" ")}\n"
-    + "It would cost {reports.estimate(@duel.network, @duel.mover(), course)}.\n"
+    + "It would cost {reports.estimate(@duel.network, builder, course)}.\n"
 }
 
 fn Session.cash_left(self) -> Text { "That leaves {pounds(@duel.cash(@duel.mover()))}.\n" }

@@ -143,17 +143,15 @@ test "build builds the course that survey shows, at the price shown" (seed: u64)
     places = positions.draw_places(duel.network, edit rng).map(site => site_name(site)).join(" ")
     shown = sitting.answer("survey {places}")
     reply = sitting.answer("build {places}")
-    [course, estimate] = shown.lines() else {
+    Quote { course, price } = printed_quote(shown) else {
       expect reply == shown and sitting.duel == duel
       continue
     }
 
-    digits = estimate.words().list()[3].trim_prefix("£").replace(",", "")
-    price = digits.to_int() else panic("an estimate has a price")
     if price > cash {
       expect reply == "That costs {pounds(price)}, and you have {pounds(cash)}.\n"
     } else {
-      expect sitting.duel.network.lines.last()?.course == fixtures.sites(course)
+      expect sitting.duel.network.lines.last()?.course == course
       expect sitting.duel.cash(duel.mover()) == cash - price
     }
   }
@@ -188,18 +186,20 @@ test "help doesn't promise the cheapest line, since naming one more place may co
   expect not sitting.answer("help").contains("cheapest line")
 }
 
-// The course that a reply to survey or appraise begins with, if it has one.
-fn printed_course(reply: Str) -> List<Site>? {
+// The course and the price that a reply to survey or appraise begins with, if it has them.
+fn printed_quote(reply: Str) -> Quote? {
   [course, estimate, ..] = reply.lines() else return none
-  if estimate.starts_with("It would cost") { fixtures.sites(course) } else { none }
+  (amount, _) = (try estimate.strip_prefix("It would cost £")).cut(' ')
+  price = amount.replace(",", "").to_int() else panic("an estimate has a price")
+  Quote { course: fixtures.sites(course), price }
 }
 
-// Asks a question, which has to leave the whole session as it was, except that a course that it
+// Asks a question, which has to leave the whole session as it was, except that a quote that it
 // prints is remembered.
 fn Session.ask(edit self, typed: Str) -> List<Text> {
   var expected = copy self
   reply = @answer(typed)
-  if printed_course(reply) is some(course) { expected.last_priced[@duel.mover()] = course }
+  if printed_quote(reply) is some(quoted) { expected.last_priced[@duel.mover()] = quoted }
   expect self == expected
   reply.lines().map(line => Text(line))
 }
@@ -618,7 +618,7 @@ test "build with no places is the same as naming each site last printed for the 
     company = Int(sitting.duel.mover())
     if rng.chance(0.7) {
       reply = sitting.answer(draw_command(edit rng))
-      if printed_course(reply) is some(course) { printed[company] = course }
+      if printed_quote(reply) is some(quoted) { printed[company] = quoted.course }
       continue
     }
 
@@ -640,6 +640,27 @@ test "build with no places is the same as naming each site last printed for the 
       expect reply.contains(" builds ") or sitting == before
       if course.is_empty() { expect reply == "{name_places}\n" }
     }
+  }
+}
+
+test "whatever happens after a quote, build with no places costs no more than was printed" (
+  seed: u64,
+) {
+  // With a crag among the drawn sites, a company's own lines and its undos change prices too.
+  var rugged = plain()
+  rugged.crags = fixtures.sites("c3")
+  var rng = random.new(seed), sitting = Session(Game(rugged, []), Company.all)
+  var printed = [0, 0]
+  for _ in 0..40 {
+    company = sitting.duel.mover()
+    reply = sitting.answer(draw_command(edit rng))
+    if printed_quote(reply) is some(quoted) { printed[Int(company)] = quoted.price }
+    if sitting.is_finished() { return }
+
+    builder = sitting.duel.mover()
+    var tried = copy sitting
+    _ = tried.answer("build")
+    expect sitting.duel.cash(builder) - tried.duel.cash(builder) <= printed[Int(builder)]
   }
 }
 
