@@ -1,7 +1,7 @@
 # Notes
 
 ## Open questions about the spec
-- Should a `build` with no places stop if the line's price has changed since it was priced? The rival may have built across it, so that it needs a bridge. For now it goes ahead, and charges and prints what the course costs now, as typing all its sites would, and `undo` takes it back. That reads rule 10 as being about what `survey` shows at the time of building.
+None.
 
 ## Rules that must always hold
 1. Cargo takes a cheapest route of all that are open, counting tolls and transfers.
@@ -13,10 +13,10 @@
 7. Cargo changes carriers only at a wharf.
 8. Naming the same places in reverse order never changes a line's price, or whether a course is found.
 9. If working from the first place named finds a course, then a course is found, and it costs no more than that one.
-10. `build` builds exactly the course that `survey` shows, at the price shown.
+10. `build` builds exactly the course that `survey` shows, at the price shown. With no places, it never costs more than the company was last quoted for that line, though it may cost less.
 11. Advice comes true. If the move is made, and only what `advise` or `appraise` assumed follows, the accounts pay exactly its figures.
 12. No toll does better than the one that's called best. Of equally good tolls, the lowest is named.
-13. Asking for advice or an appraisal changes nothing in the game. Remembering the line is all that `survey` and `appraise` change.
+13. Asking for advice or an appraisal changes nothing in the game. Remembering the line and its price is all that `survey` and `appraise` change.
 14. A `build` with no places builds the course that the company last priced, or nothing.
 15. What the rival surveys or appraises never changes what a company builds.
 
@@ -37,6 +37,7 @@
 - If neither course is found, the message is about the one from the first place named.
 - Whichever course is taken, the line runs from the first place named to the last. It's printed, listed and aged for the tie rule in that direction.
 - A `build` with no places never looks for another course. If either company has since taken one of its miles, it's refused, and the message names the first such mile.
+- A `build` with no places reports the first of these: a bad toll, a second line in the turn, a taken mile, a price above the quote, and too little cash.
 - A company that has priced nothing is told to name two places even if its toll is bad too, as in `build at 1000`. `build at`, with no toll, always gets that answer.
 - "Lost by" and "lost a tie" compare the fare with the loser's cheapest route over its own lines alone. A smaller cut may win it part of a mixed route.
 - `advise` has a row for each toll at which a pound more would make a shipment change its route or stay home, and one for 999. A shipment is listed under "Then loses" whenever its route changes, even if it still pays the company something, so it may be in several rows.

@@ -35,7 +35,7 @@ Plain `build` uses a toll of 10, whatever toll an appraisal named. Either form i
 
 Each company has its own last priced line, and keeps it from turn to turn until it prices another, so you can save up first. Nothing else replaces or clears it, not even `undo` or building it.
 
-You pay what the course costs when you build it. That can differ from the price that you saw, as when your rival has since crossed it and it needs a bridge. If one of its miles has been taken, `build` says so and builds nothing.
+You never pay more than you were last quoted. If the course has become dearer, as when your rival has since crossed it and it needs a bridge, `build` gives both prices and builds nothing until you price the line again. If it has become cheaper, you pay the lower price. If one of its miles has been taken, `build` says so and builds nothing.
 
 ## Asking for advice
 Two commands do the sums for you. Neither changes anything in the game, though an appraised line is remembered for `build`. Of equally good tolls, both name the lowest.
@@ -107,8 +107,8 @@ The proofs cover the game's rules and its accounts, and not what's typed or prin
 - Naming the same places in reverse order never changes a line's price, or whether a course is found.
 - The surveyor searches from both ends, and takes the cheaper course, or the only one found. At the same price, it takes the one from the first place named. If neither search finds one, it says why the search from the first place failed.
 - When a `build` with places goes ahead, it builds the surveyor's course for that company, and charges that course's price. That it goes ahead whenever the rules allow is only tested.
-- With no places, `build` builds that company's last priced course, at the toll given and for what the course costs now, exactly when the rules allow that move. Otherwise, or if the company has priced nothing, it's refused and changes nothing.
-- Neither company starts with a priced line. A survey or a line's appraisal that isn't refused makes the surveyor's course the company's last priced line, and changes nothing else. No other command changes that line, and nor does anything that the rival does.
+- With no places, `build` builds that company's last priced course, at the toll given and for what the course costs now, exactly when the rules allow that move and the course is no dearer than it was quoted. Otherwise, or if the company has priced nothing, it's refused and changes nothing. It never takes more of the company's cash than the quote.
+- Neither company starts with a priced line. A survey or a line's appraisal that isn't refused makes the surveyor's course the company's last priced line, and its price then the quote. It changes nothing else. No other command changes that line or its quote, and nor does anything that the rival does.
 
 **Advice**
 - Each row of `advise` has the two incomes that the freight rules give at its toll.
@@ -124,7 +124,7 @@ The proofs cover the game's rules and its accounts, and not what's typed or prin
 - The amounts of the prices, the transfer fee and the capital.
 - The map and the trades that a seed gives, and reading commands.
 - The surveyor's search from one end: that it finds a course, and that the course passes the places in order. Also that `survey` shows the course and the price that `build` then uses.
-- That the course that `survey` or `appraise` prints is the one that's remembered, the toll of 10, and the messages of a `build` with no places. In drawn games, it's compared with typing every site of the course that was last printed.
+- That the course and the price that `survey` or `appraise` prints are the ones that are remembered, the toll of 10, and the messages of a `build` with no places. In drawn games, it's compared with typing every site of the course that was last printed, and what it costs with the price that was printed.
 - Which tolls get a row in `advise`, the shipments under "Then loses", and "You now earn". They're compared with trying every toll, on drawn positions. That the two commands ask about the lines or the course that you named is tested on examples.
 - That advice comes within five seconds. A script tries the slowest position that we found, in a crowded last round.
 - All that's printed. Each shipment's fare, route, "won", "lost by" and "lost a tie" are compared with a model that tries every journey, on drawn networks. A script audits each company's printed accounts through a whole game.

@@ -26,7 +26,8 @@ pub fn command_list() -> Text {
     both ends, and keeps the cheaper course, or the one from your first place if they
     cost the same. That still may not be the cheapest there is, so try naming more places.
     With no places, build takes the course that survey or appraise last printed for you,
-    even in an earlier turn, and charges what that course costs now.
+    even in an earlier turn, and charges what that course costs now. If that's more than you
+    were last quoted, it builds nothing until you price the line again.
     Advice uses this round's cargo and leader, with everything else as it stands. Each row
     is a toll at which a pound more would move the cargo that it names. If you lead, it also
     names the best toll once your rival has made its best change to one line's toll, or none.

@@ -48,6 +48,7 @@ test "help explains build with no places" {
         "build at 8 build the line that you last priced (or just build, for a toll of 10)",
         "the course that survey or appraise last printed for you, even in an earlier turn",
         "charges what that course costs now",
+        "more than you were last quoted, it builds nothing until you price the line again",
       )
     )
 }

@@ -8,12 +8,14 @@ import ./game { Game, Move, Refusal }
 import ./help
 import ./land { Land, Site, site_name }
 import ./map
-import ./network { LineId, Obstacle }
+import ./network { LineId, Obstacle, Toll }
 import ./reports { pounds }
 import ./survey { Impasse }
 
 // A course, and what it would have cost when survey or appraise printed it.
 data Quote { course: List<Site>, price: Int }
+
+data PriceRise { quoted: Int, cost: Int }
 
 pub type Session {
   duel: Game,
@@ -83,6 +85,7 @@ pub fn Session.answer(edit self, typed: Str) -> Text {
       Impasse(impasse) => explain_impasse(@duel.network.land, impasse)
       Refusal(refusal) => explain_refusal(refusal)
       Obstacle(obstacle) => explain_obstacle(obstacle)
+      PriceRise(rise) => explain_price_rise(rise)
     }
 
     "{reason}\n"
@@ -127,13 +130,14 @@ fn Session.obey(edit self, command: Command) -> Text {
     identical(@last_priced, old @last_priced)
   }
 
-  // With no places, `build` builds the mover's last priced course whenever the rules allow it, and
-  // otherwise changes nothing. What the rival has priced has no part in this.
+  // With no places, `build` builds the mover's last priced course whenever the rules allow it and
+  // it's no dearer, and otherwise changes nothing. What the rival has priced has no part in this.
   claim if command is :build_priced(asked) {
     (before, owner) = (old @duel, (old @duel).mover())
-    if (old @last_priced).get(owner) is some(Quote { course, .. })
+    if (old @last_priced).get(owner) is some(Quote { course, price })
         and asked is some(toll)
-        and before.allows(:line(course, toll)) {
+        and before.allows(:line(course, toll))
+        and before.network.price_of_line(owner, course) <= price {
       succeeds
         and @duel.network.lines == before.network.lines + [network.Line { owner, course, toll }]
         and @duel.has_built_line
@@ -158,7 +162,7 @@ fn Session.obey(edit self, command: Command) -> Text {
     :build(places, toll) => @play(:line(@course_through(places), toll)) + @cash_left()
     :build_priced(toll) => {
       quoted = @last_priced.get(@duel.mover()) else fail Mistake.too_few_places
-      @play(:line(quoted.course, toll else fail Mistake.bad_toll)) + @cash_left()
+      @build_quoted(quoted, toll else fail Mistake.bad_toll) + @cash_left()
     }
     :wharf(site) => @play(:wharf(site)) + @cash_left()
     :toll(id, toll) => @play(:toll(id, toll))
@@ -224,6 +228,18 @@ fn Session.quote(edit self, course: [Site]) -> Text {
   @last_priced[builder] = Quote { course, price }
   "{course.map(site => site_name(site)).join(" ")}\n"
     + "It would cost {reports.estimate(@duel.network, builder, course)}.\n"
+}
+
+fn Session.build_quoted(edit self, quoted: Quote, toll: Toll) -> Text {
+  move = Move.line(quoted.course, toll)
+
+  // Pricing it again wouldn't help with a second line or a taken mile, so `play` reports those.
+  if not @duel.has_built_line and @duel.network.obstacle_to_line(quoted.course) is none {
+    cost = @duel.cost_of(move)
+    if cost > quoted.price { fail PriceRise { quoted: quoted.price, cost } }
+  }
+
+  @play(move)
 }
 
 fn Session.cash_left(self) -> Text { "That leaves {pounds(@duel.cash(@duel.mover()))}.\n" }
@@ -306,6 +322,11 @@ fn explain_refusal(refusal: Refusal) -> Text {
     :not_your_line => "That line is your rival's."
     :too_poor(cost, cash) => "That costs {pounds(cost)}, and you have {pounds(cash)}."
   }
+}
+
+fn explain_price_rise(rise: PriceRise) -> Text {
+  "That line was priced at {pounds(rise.quoted)}, and would now cost {pounds(rise.cost)}. "
+    + "Price it again first."
 }
 
 fn explain_obstacle(obstacle: Obstacle) -> Text {

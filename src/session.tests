@@ -535,10 +535,12 @@ test "the computer's turns don't change the last priced line" {
       + "  It costs £1,800 for 4 miles, 2 locks.\nThat leaves £2,388.\n"
 }
 
-test "a priced line that the rival has since crossed keeps its course, and pays for the bridge" {
+test "a priced line that the rival has since crossed pays for the bridge once that's quoted" {
   var sitting = coal_session()
   expect sitting.answer("survey A B") == "b2 c2 d2\nIt would cost £400 for 2 miles.\n"
   _ = sitting.answer_all("done; build c2 c3; done; done")
+  expect sitting.ask(each("build", "build at 12")) == [price_rise("£400", "£800")]
+  _ = sitting.answer("survey A c2 B")
   expect sitting.answer("build")
     == "Canal builds C1, Ashby - Burslem, at a toll of 10.\n"
       + "  It costs £800 for 2 miles, 1 bridge.\nThat leaves £5,200.\n"
@@ -608,25 +610,28 @@ fn draw_command(edit rng: random.Rng) -> Text {
   choices[rng.below(choices.size)]
 }
 
-test "build with no places is the same as naming each site last printed for the company" (
+test "build with no places is the same as naming each site last printed, unless that's dearer" (
   seed: u64,
 ) {
   var rng = random.new(seed), sitting = coal_session()
-  var printed: [List<Site>; 2] = [[], []]
+  var printed = List.filled(2, Quote { course: [], price: 0 })
   for _ in 0..40 {
     if sitting.is_finished() { return }
     company = Int(sitting.duel.mover())
     if rng.chance(0.7) {
       reply = sitting.answer(draw_command(edit rng))
-      if printed_quote(reply) is some(quoted) { printed[company] = quoted.course }
+      if printed_quote(reply) is some(quoted) { printed[company] = quoted }
       continue
     }
 
-    course = printed[company]
+    Quote { course, price } = printed[company]
+    names = course.map(site => site_name(site)).join(" ")
     toll = ["", "at 0", "at 14", "at 999", "at 1000"][rng.below(5)]
     before = copy sitting
     var by_hand = copy sitting
-    in_full = by_hand.answer("build {course.map(site => site_name(site)).join(" ")} {toll}")
+    in_full = by_hand.answer("build {names} {toll}")
+    var asked_again = copy sitting
+    price_now = printed_quote(asked_again.answer("survey {names}"))?.price
     reply = sitting.answer("build {toll}")
 
     // Named sites would send the surveyor round a mile that's taken, and the short form never does.
@@ -635,6 +640,11 @@ test "build with no places is the same as naming each site last printed for the 
       taken = "There's already a line between {site_name(from)} and {site_name(to)}.\n"
       expect reply == if before.duel.has_built_line { "{one_a_turn}\n" } else { taken }
       expect sitting == before
+    } else if price_now is some(cost)
+        and cost > price
+        and toll != "at 1000"
+        and not before.duel.has_built_line {
+      expect reply == "{price_rise(pounds(price), pounds(cost))}\n" and sitting == before
     } else {
       expect reply == in_full and sitting == by_hand
       expect reply.contains(" builds ") or sitting == before
