@@ -411,6 +411,14 @@ test "late works are valued over only the rounds that are left" {
   }
 }
 
+test "an appraisal that the computer's reply will spoil says what it assumes" {
+  var sitting = Session(game.generate(1), [:canal])
+  expect sitting.ask("appraise B H")[2..] == [
+    "At a toll of 14 it would add £19,320 by round 10, and pay for itself in round 3.",
+    "That holds only if no toll changes and nothing else is built.",
+  ]
+}
+
 test "a mistake in an appraisal gets only the message that survey or wharf gives" {
   var sitting = two_people(1, "")
   for places in ["", "A", "A z9", "A B A", "D F A G", "A B at 5"] {
