@@ -419,6 +419,31 @@ test "an appraisal that the computer's reply will spoil says what it assumes" {
   ]
 }
 
+const if_nothing_changes = "That holds only if no toll changes and nothing else is built."
+
+test "any appraisal ends with what it assumes, unless it's refused" (seed: u64) {
+  var rng = random.new(seed)
+  var sitting = Session(positions.draw_crowded(edit rng), Company.all)
+  built = sitting.duel.network
+  for site in built.bridges {
+    reply = sitting.ask("appraise wharf {site_name(site)}")
+    if built.wharves.has(site) {
+      expect reply == ["There's already a wharf at {site_name(site)}."]
+    } else {
+      expect reply[2..] == [if_nothing_changes]
+    }
+  }
+
+  places = positions.draw_crowded_course(edit rng).map(site => site_name(site)).join(" ")
+  surveyed = sitting.ask("survey {places}")
+  reply = sitting.ask("appraise {places}")
+  if surveyed is [_refusal] {
+    expect reply == surveyed
+  } else {
+    expect reply[..2] == surveyed and reply[3..] == [if_nothing_changes]
+  }
+}
+
 test "a mistake in an appraisal gets only the message that survey or wharf gives" {
   var sitting = two_people(1, "")
   for places in ["", "A", "A z9", "A B A", "D F A G", "A B at 5"] {
