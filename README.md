@@ -58,8 +58,11 @@ The last line is only for the leader. It assumes that your rival answers each to
     j5 k5 l5 m5 m6 n6 n7 n8
     It would cost £2,400 for 7 miles, 2 locks.
     At a toll of 14 it would add £10,780 by round 10, and pay for itself in round 3.
+    That holds only if no toll changes and nothing else is built.
 
 The value is your income with the works, less your income without them, from this round through round 10. Each round has its own leader and open trades. It assumes that all posted tolls stay, that nothing else is built, and that a new line keeps the one toll that gives the highest value. The works pay for themselves in the first round in which the running sum reaches their cost, unless the whole value is below it. A wharf can lose you money, by diverting your cargo.
+
+Every appraisal ends with that last line, whatever its value. A rival that undercuts you or builds can leave you far less.
 
 ## The rules
 - The companies take turns to lead. In its turn a company may build one line, add wharves, and set a toll on each of its lines, in pounds a ton for each mile. After both turns, cargo moves.

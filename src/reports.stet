@@ -135,6 +135,10 @@ pub fn toll_advice(company: Company, advised: Advice) -> Text {
 }
 
 pub fn valuation(works: Appraisal) -> Text {
+  value_added(works) + "That holds only if no toll changes and nothing else is built.\n"
+}
+
+fn value_added(works: Appraisal) -> Text {
   if works.value == 0 { return "It would add nothing.\n" }
   if works.value < 0 {
     return "It would lose {pounds(-works.value)} by round {game.rounds}.\n"

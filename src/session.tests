@@ -340,19 +340,22 @@ test "a line that no cargo wants has one row, and its best toll is the lowest" {
   ]
 }
 
+const if_nothing_changes = "That holds only if no toll changes and nothing else is built."
+
 test "a line is surveyed and valued" {
   var sitting = two_people(1, "")
   expect sitting.ask("appraise Goole Elland Hythe") == [
     "j5 k5 l5 m5 m6 n6 n7 n8",
     "It would cost £2,400 for 7 miles, 2 locks.",
     "At a toll of 14 it would add £10,780 by round 10, and pay for itself in round 3.",
+    if_nothing_changes,
   ]
   expect sitting.ask("appraise B D")[2]
     == "At a toll of 11 it would add £5,940 by round 10, and pay for itself in round 5."
   expect sitting.ask("appraise A D")[2]
     == "At a toll of 17 it would add £1,224 by round 10, and not pay for itself."
   expect sitting.ask("appraise a9 b9")
-    == ["a9 b9", "It would cost £200 for 1 mile.", "It would add nothing."]
+    == ["a9 b9", "It would cost £200 for 1 mile.", "It would add nothing.", if_nothing_changes]
 
   expect sitting.answer_all("build G E H at 14" + "; done".repeat(20))
     .contains("\nCanal     £6,000  £10,780  £2,400  £14,380\n")
@@ -363,19 +366,24 @@ test "a line is valued though the company has built this turn, and can't pay" {
   expect sitting.ask(each("appraise B H", "appraise H B"))[1..] == [
     "It would cost £4,600 for 18 miles, 2 locks.",
     "At a toll of 14 it would add £17,640 by round 10, and pay for itself in round 3.",
+    if_nothing_changes,
   ]
 
   _ = sitting.answer_all("done; done")
   expect sitting.ask("appraise B G H")[1..] == [
     "It would cost £4,700 for 18 miles, 2 cuttings.",
     "At a toll of 13 it would add £18,837 by round 10, and pay for itself in round 4.",
+    if_nothing_changes,
   ]
 }
 
 test "a line may be best free of toll, for the cargo that it brings to the others" {
   var sitting = two_people(2, "build E D C at 9; done; build A C at 12")
-  expect sitting.ask("appraise wharf d4")
-    == ["It would cost £300.", "It would add £4,176 by round 10, and pay for itself in round 2."]
+  expect sitting.ask("appraise wharf d4") == [
+    "It would cost £300.",
+    "It would add £4,176 by round 10, and pay for itself in round 2.",
+    if_nothing_changes,
+  ]
 
   _ = sitting.answer_all("wharf d4; done; done")
   expect sitting.ask("appraise F E")[2]
@@ -384,7 +392,11 @@ test "a line may be best free of toll, for the cargo that it brings to the other
 
 test "a wharf may lose money, add too little or add nothing" {
   var sitting = two_people(3, "build C F at 10; done; build G F A at 10")
-  loss: List<Text> = ["It would cost £300.", "It would lose £1,120 by round 10."]
+  loss: List<Text> = [
+    "It would cost £300.",
+    "It would lose £1,120 by round 10.",
+    if_nothing_changes,
+  ]
   expect sitting.ask("appraise wharf h4") == loss
   _ = sitting.answer_all("done; build A C at 4")
   expect sitting.ask("appraise wharf h4")[1]
@@ -418,8 +430,6 @@ test "an appraisal that the computer's reply will spoil says what it assumes" {
     "That holds only if no toll changes and nothing else is built.",
   ]
 }
-
-const if_nothing_changes = "That holds only if no toll changes and nothing else is built."
 
 test "any appraisal ends with what it assumes, unless it's refused" (seed: u64) {
   var rng = random.new(seed)
@@ -545,7 +555,8 @@ test "neither undo nor appraising a wharf changes the last priced line" {
   var sitting = two_people(1, "survey A C; done; build G E at 12; done; done; survey k4 k7; undo")
   cost = "  It costs £1,500 for 3 miles, 1 lock, 1 bridge.\nThat leaves £4,500.\n"
   expect sitting.answer("build at 6") == "Canal builds C1, k4 - k7, at a toll of 6.\n{cost}"
-  expect sitting.ask("appraise wharf k5") == ["It would cost £300.", "It would add nothing."]
+  expect sitting.ask("appraise wharf k5")
+    == ["It would cost £300.", "It would add nothing.", if_nothing_changes]
   _ = sitting.answer("undo")
   expect sitting.answer("build at 7") == "Canal builds C1, k4 - k7, at a toll of 7.\n{cost}"
 }
