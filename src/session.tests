@@ -296,6 +296,16 @@ test "the leader may do better after the reply than before it" {
   ]
 }
 
+test "the leader is warned that its rival may build, as the computer then does" {
+  var sitting = Session(game.generate(2), [:canal])
+  _ = sitting.answer("build C E")
+  expect sitting.ask("advise all").last_items(2) == [
+    "If Road then changes one toll, 13 is best, and earns £1,248.",
+    "Road may instead build, or change several tolls, and leave you less.",
+  ]
+  expect sitting.answer_all("toll all 13; done").contains("\nTolls: Canal £0, ")
+}
+
 test "several lines are tried at one toll, and a line that's named twice counts once" {
   var sitting = two_people(10, "build A B at 6; done; build H B at 14; done; build E C at 10")
   expect sitting.ask(each("advise R1", "advise R1 R1")) == [
