@@ -257,6 +257,10 @@ test "a shipment that changes its route twice is in two rows" {
   ]
 }
 
+fn may_do_more(rival: Str) -> Text {
+  "{rival} may instead build, or change several tolls, and leave you less."
+}
+
 test "the leader is also advised on the rival's best reply, and that comes true" {
   var sitting = two_people(1, "build G E H at 14")
   expect sitting.ask("advise C1") == [
@@ -304,6 +308,23 @@ test "the leader is warned that its rival may build, as the computer then does" 
     "Road may instead build, or change several tolls, and leave you less.",
   ]
   expect sitting.answer_all("toll all 13; done").contains("\nTolls: Canal £0, ")
+}
+
+test "in any position, the leader's advice and no other ends with a warning of its rival" (
+  seed: u64,
+) {
+  var rng = random.new(seed)
+  var sitting = Session(positions.draw_crowded(edit rng), Company.all)
+  duel = sitting.duel
+  id = rng.choice(duel.network.lines_of(duel.mover())) else return
+  for lines in ["all", duel.network.line_name(id)] {
+    reply = sitting.ask("advise {lines}")
+    if duel.is_leaders_turn {
+      expect reply.last() == may_do_more(if duel.round() % 2 == 1 { "Road" } else { "Canal" })
+    } else {
+      expect reply[reply.size - 1].starts_with("A toll of ")
+    }
+  }
 }
 
 test "several lines are tried at one toll, and a line that's named twice counts once" {
