@@ -48,10 +48,11 @@ Two commands do the sums for you. Neither changes anything in the game, though a
       999  £1,078      £0  -
     A toll of 14 is best, and earns £2,254. You now earn £2,093.
     If Canal then changes one toll, 16 is best, and earns £1,232.
+    Canal may instead build, or change several tolls, and leave you less.
 
 Each row is a toll at which a pound more would make some shipments change their route or stay home. It gives both companies' whole incomes at that toll, and those shipments, by their towns' initials. The best toll is the one that earns you most over all your lines.
 
-The last line is only for the leader. It assumes that your rival answers each toll with the one change to one line's toll that earns it most, or with no change, and that of equally good replies it makes the worst for you. A rival that builds, or changes several tolls, can leave you less. The computer may do both.
+The last two lines are only for the leader. Their figure assumes that your rival answers each toll with the one change to one line's toll that earns it most, or with no change, and that of equally good replies it makes the worst for you. It isn't the worst that can happen, and the computer may both build and change several tolls.
 
 **`appraise A c4 B`** prints what `survey` would, and values that line as if it were built now. `appraise wharf c4` values a wharf. It answers even if you can't pay, or have already built this turn.
 

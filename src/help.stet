@@ -32,6 +32,7 @@ pub fn command_list() -> Text {
     is a toll at which a pound more would move the cargo that it names. If you lead, it also
     names the best toll once your rival has made its best change to one line's toll, or none.
     It assumes that your rival builds nothing, and of equal replies makes the worst for you.
+    A rival that builds, or changes several tolls, can leave you less.
     An appraisal is what the works would add to your income from this round to round {rounds},
     with each round's own cargo and leader, if all posted tolls stay and nothing else is built.
     A new line keeps the one toll that adds most. Of equally good tolls, both name the lowest.

@@ -66,6 +66,7 @@ test "help explains advise and appraise, and what they assume" {
         "this round's cargo and leader, with everything else as it stands",
         "its best change to one line's toll, or none",
         "your rival builds nothing, and of equal replies makes the worst for you",
+        "A rival that builds, or changes several tolls, can leave you less",
         "from this round to round 10",
         "if all posted tolls stay and nothing else is built",
         "Of equally good tolls, both name the lowest",

@@ -130,8 +130,10 @@ pub fn toll_advice(company: Company, advised: Advice) -> Text {
     + "A toll of {advised.best.toll} is best, and earns {pounds(advised.best.earnings)}. "
     + "You now earn {pounds(advised.earned_now)}.\n"
   guarded = advised.after_reply else return page
-  "{page}If {company.rival().title} then changes one toll, "
+  rival = company.rival().title
+  "{page}If {rival} then changes one toll, "
     + "{guarded.toll} is best, and earns {pounds(guarded.earnings)}.\n"
+    + "{rival} may instead build, or change several tolls, and leave you less.\n"
 }
 
 pub fn valuation(works: Appraisal) -> Text {

@@ -271,6 +271,7 @@ test "the leader is also advised on the rival's best reply, and that comes true"
     "  999      £0    £0  -",
     "A toll of 14 is best, and earns £1,078. You now earn £1,078.",
     "If Road then changes one toll, 14 is best, and earns £1,078.",
+    may_do_more("Road"),
   ]
 
   _ = sitting.answer_all("done; build B G H at 13; done")
@@ -281,6 +282,7 @@ test "the leader is also advised on the rival's best reply, and that comes true"
     "  999  £1,078      £0  -",
     "A toll of 14 is best, and earns £2,254. You now earn £2,093.",
     "If Canal then changes one toll, 16 is best, and earns £1,232.",
+    may_do_more("Canal"),
   ]
   expect sitting.answer_all("toll R1 16; done; toll C1 10; done").contains(", Road £1,232.")
 }
@@ -297,6 +299,7 @@ test "the leader may do better after the reply than before it" {
     "  999      £0    £0  -",
     "A toll of 13 is best, and earns £1,755. You now earn £1,215.",
     "If Road then changes one toll, 15 is best, and earns £2,025.",
+    may_do_more("Road"),
   ]
 }
 
@@ -338,6 +341,7 @@ test "several lines are tried at one toll, and a line that's named twice counts 
     "  999   £144    £390  -",
     "A toll of 11 is best, and earns £2,716. You now earn £1,174.",
     "If Canal then changes one toll, 9 is best, and earns £2,424.",
+    may_do_more("Canal"),
   ]
   expect sitting.ask("advise R2") == [
     "Up to  Canal    Road  Then loses",
@@ -347,6 +351,7 @@ test "several lines are tried at one toll, and a line that's named twice counts 
     "  999   £144    £784  -",
     "A toll of 8 is best, and earns £2,344. You now earn £1,174.",
     "If Canal then changes one toll, 8 is best, and earns £2,344.",
+    may_do_more("Canal"),
   ]
   expect sitting.ask(each("advise all", "ADVISE r2 r1 r2")) == [
     "Up to  Canal    Road  Then loses",
@@ -358,6 +363,7 @@ test "several lines are tried at one toll, and a line that's named twice counts 
     "  999   £144      £0  -",
     "A toll of 10 is best, and earns £2,570. You now earn £1,174.",
     "If Canal then changes one toll, 9 is best, and earns £2,313.",
+    may_do_more("Canal"),
   ]
 }
 
@@ -368,6 +374,7 @@ test "a line that no cargo wants has one row, and its best toll is the lowest" {
     "  999     £0    £0  -",
     "A toll of 0 is best, and earns £0. You now earn £0.",
     "If Road then changes one toll, 0 is best, and earns £0.",
+    may_do_more("Road"),
   ]
 }
 
@@ -501,8 +508,8 @@ test "both commands answer in a game against the computer" {
   expect sitting.ask("appraise B H")[2]
     == "At a toll of 14 it would add £19,320 by round 10, and pay for itself in round 3."
   _ = sitting.answer("build B H at 14")
-  expect sitting.ask("advise C1").last()
-    == "If Road then changes one toll, 14 is best, and earns £1,932."
+  expect sitting.ask("advise C1").last_items(2)
+    == ["If Road then changes one toll, 14 is best, and earns £1,932.", may_do_more("Road")]
 
   _ = sitting.answer("done")
   expect sitting.ask("advise all") == [
