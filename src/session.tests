@@ -34,6 +34,15 @@ test "the computer takes its turns, and says what it did" {
   expect printed.contains("Canal sets the toll on C1 to 20 (it was 25).\n")
 }
 
+test "with the last word, the computer charges all it can on the line that it has just built" {
+  var sitting = Session(game.generate(1851), [:road])
+  _ = sitting.start()
+  _ = sitting.answer_all("build e5 f2 at 3; toll all 0; done; build e5 k3 m2 at 7")
+  printed = sitting.answer("done")
+  expect printed.contains("Canal builds C2, Dudley - Frome, at a toll of 3.\n  It costs £3,600 ")
+  expect printed.contains("\nTolls: Canal £3,298, Road £0.")
+}
+
 test "the computer answers any position that people built, and hands the turn back" (seed: u64) {
   var rng = random.new(seed)
   duel = positions.draw(edit rng)

@@ -30,6 +30,12 @@ yes done | head -n 10 > idle
 "$PROGRAM" --seed 2 < idle | tail -n 1 | grep -q 'Road company wins'
 "$PROGRAM" --seed 18446744073709551615 --play road < idle | tail -n 1 | grep -q 'Canal company wins'
 
+# With the last word, it charges all it can on a line that it has just built.
+"$PROGRAM" --seed 133 --play neither < /dev/null |
+  sed -n '/^== Round 6 of 10: Canal has the last word/,/^Tolls:/p' > turn
+grep -q '^Canal builds C6, Dudley - c6, at a toll of 24\.$' turn
+grep -q '^Tolls: Canal £2,822,' turn
+
 # A million places and bytes that aren't text are refused, and a course over every site is surveyed.
 # A build with no places then finds that course too dear.
 {
