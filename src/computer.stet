@@ -1,17 +1,43 @@
 // The computer's turn. It values each project by the most that it could charge there, which draws
 // it to bottlenecks: the links that much cargo needs, and that have no cheap way round.
+import ./freight { Shipment }
 import ./game { Game, Move }
 import ./land { Site }
 import ./network { LineId, Network, Toll }
 import ./pricing { Market }
 import ./survey { Survey }
+import ./takings { Posting, Trial }
 
 // A project has to pay for itself within this many rounds.
 const horizon = 6
 
+// No toll on this line of the mover's would earn it more than the income, in this round.
+spec fn earns_no_more(duel: Game, id: LineId, income: Int) -> Bool {
+  every toll: Toll {
+    every shipments: [Shipment] {
+      if takings.owns(duel.network, duel.mover(), [id])
+          and Trial {
+            built: duel.network,
+            favored: duel.leader(),
+            company: duel.mover(),
+            lines: [id],
+          }.settles(duel.trades_in(duel.round()), Posting { toll }, shipments) {
+        freight.earned(shipments, duel.mover()) <= income
+      }
+    }
+  }
+}
+
 // The moves to make, in order, before ending the turn.
 pub fn plan_turn(duel: Game) -> List<Move> {
   require not duel.is_over()
+
+  // Once it has had the last word, no change to one of its tolls would earn it more.
+  claim if not duel.is_leaders_turn {
+    played = after_all(duel, result)
+    income = freight.earned(played.forecast(), played.mover())
+    every id: LineId { earns_no_more(played, id, income) }
+  }
 
   // The cheaper remedies come first, or a line would get the credit for traffic that a change of
   // toll or a wharf could have won.
@@ -57,6 +83,14 @@ fn after(duel: Game, move: Move) -> Game? {
   var changed = copy duel
   changed.play(move) catch _ { return none }
   changed
+}
+
+fn after_all(take duel: Game, moves: [Move]) -> Game {
+  for move in moves {
+    duel.play(move) catch _ { panic("the computer has tried its moves") }
+  }
+
+  duel
 }
 
 fn with_toll(duel: Game, id: LineId, toll: Toll) -> Game {

@@ -67,22 +67,29 @@ test "it serves today's cargo before a richer trade that opens later" {
   expect plan_turn(Game(plain(), [today] + worthless + [later])) == [:line(sites("b2 c2 d2"), 25)]
 }
 
-test "its plan is allowed in any position, and its last word can't be bettered by one toll" (
-  seed: u64,
-) {
+// Plays the computer's turn, and then tries each of its lines at every toll that cargo could pay.
+fn check_turn(seed: u64) {
   var rng = random.new(seed)
   var duel = positions.draw(edit rng)
   for move in plan_turn(duel) { expect duel.play(move) succeeds }
   if duel.is_leaders_turn { return }
 
   income = freight.income(duel.forecast(), duel.mover())
+  highest_worth = duel.trades.map(trade => Int(trade.worth)).max() else panic("there are trades")
   for id in duel.network.lines_of(duel.mover()) {
-    toll = duel.network.lines[id].toll
-    for other in [0, toll / 2, toll - 1, toll + 1, 2 * toll].filter_map(near => Toll.of(near)) {
-      expect freight.income(with_toll(duel, id, other).forecast(), duel.mover()) <= income
+    for toll in 0..=highest_worth + 1 {
+      expect freight.income(with_toll(duel, id, toll).forecast(), duel.mover()) <= income
     }
   }
 }
+
+test "its plan is allowed in any position, and its last word can't be bettered by one toll" (
+  seed: u64,
+) {
+  check_turn(seed)
+}
+
+test "a wharf that it thinks better of doesn't hold its toll down" { check_turn(9710) }
 
 // All of a drawn position's trades are open, so no wharf is bought for cargo that's yet to come.
 test "with the last word, it buys a wharf only where cargo then changes carriers" (seed: u64) {
