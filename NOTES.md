@@ -19,6 +19,7 @@ None.
 13. Asking for advice or an appraisal changes nothing in the game. Remembering the line and its price is all that `survey` and `appraise` change.
 14. A `build` with no places builds the course that the company last priced, or nothing.
 15. What the rival surveys or appraises never changes what a company builds.
+16. When the computer has had the last word, no change to one of its tolls would have earned it more in that round.
 
 ## Other rules
 - The "network duel" is between two transport networks, at one terminal.

@@ -79,7 +79,7 @@ Every appraisal ends with that last line, whatever its value. A rival that under
 3. the one that starts with the company that leads the round, then
 4. where they first part, the one that takes the older mile. A line is built from its first place to its last, and any mile comes before a transfer.
 
-**The computer** values each line that it considers by the most that it could charge there, so it goes for bottlenecks. It undercuts you where that pays when it has the last word, on several lines at once if need be. When it leads, it guards against a reply that changes one toll at a time. It doesn't try every set of tolls, so it can be outpriced.
+**The computer** values each line that it considers by the most that it could charge there, so it goes for bottlenecks. It undercuts you where that pays when it has the last word, on several lines at once if need be, and no change to one of its tolls would then earn it more in that round. When it leads, it guards against a reply that changes one toll at a time. It doesn't try every set of tolls, so it can be outpriced.
 
 ## What's proved
 These hold for every map, network and set of tolls, whenever the program gives an answer. That it never crashes or hangs is only tested.

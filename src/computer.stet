@@ -1,5 +1,6 @@
 // The computer's turn. It values each project by the most that it could charge there, which draws
 // it to bottlenecks: the links that much cargo needs, and that have no cheap way round.
+import ./advice
 import ./freight { Shipment }
 import ./game { Game, Move }
 import ./land { Site }
@@ -42,9 +43,35 @@ pub fn plan_turn(duel: Game) -> List<Move> {
   // The cheaper remedies come first, or a line would get the credit for traffic that a change of
   // toll or a wharf could have won.
   draft = with_best_line(with_wharves(with_tuned_tolls(duel)))
-  planned = priced_for_this_round(draft)
-  needed = wharves_needed(draft, planned)
-  moves_between(duel.network, planned).filter(move => move is not :wharf(site) or needed.has(site))
+  var planned = priced_for_this_round(draft)
+  loop {
+    needed = wharves_needed(draft, planned)
+    moves = moves_between(duel.network, planned)
+      .filter(move => move is not :wharf(site) or needed.has(site))
+    if duel.is_leaders_turn { return moves }
+
+    // A wharf that's been left out may have held a toll down, and a new toll may leave another
+    // wharf unused. Each time round earns more, so this ends.
+    played = after_all(duel, moves)
+    (id, toll) = better_toll(played) else return moves
+    planned = played.network.with_toll([id], toll)
+  }
+}
+
+// One of the mover's lines, and a toll on it that would earn more in this round.
+fn better_toll(duel: Game) -> (LineId, Toll)? {
+  claim if result is none {
+    income = freight.earned(duel.forecast(), duel.mover())
+    every id: LineId { earns_no_more(duel, id, income) }
+  }
+
+  income = freight.income(duel.forecast(), duel.mover())
+  for id in duel.network.lines_of(duel.mover()) {
+    best = advice.advise(duel, [id]).best
+    if best.earnings > income { return (id, best.toll) }
+  }
+
+  none
 }
 
 fn this_round(duel: Game) -> Market {
@@ -85,12 +112,13 @@ fn after(duel: Game, move: Move) -> Game? {
   changed
 }
 
-fn after_all(take duel: Game, moves: [Move]) -> Game {
+fn after_all(duel: Game, moves: [Move]) -> Game {
+  var changed = copy duel
   for move in moves {
-    duel.play(move) catch _ { panic("the computer has tried its moves") }
+    changed.play(move) catch _ { panic("the computer has tried its moves") }
   }
 
-  duel
+  changed
 }
 
 fn with_toll(duel: Game, id: LineId, toll: Toll) -> Game {
