@@ -124,6 +124,9 @@ The proofs cover the game's rules and its accounts, and not what's typed or prin
 - Any free and unbroken course, or bridge without a wharf, can be appraised, whatever the company's cash, and whether or not it has built in this turn.
 - `advise` and `appraise wharf` change nothing. Appraising a line changes only the company's last priced line.
 
+**The computer**
+- When it has had the last word, no other toll from 0 to 999 on any one of its lines would have earned it more in that round.
+
 ## What's only tested
 - The amounts of the prices, the transfer fee and the capital.
 - The map and the trades that a seed gives, and reading commands.
@@ -132,4 +135,4 @@ The proofs cover the game's rules and its accounts, and not what's typed or prin
 - Which tolls get a row in `advise`, the shipments under "Then loses", and "You now earn". They're compared with trying every toll, on drawn positions. That the two commands ask about the lines or the course that you named is tested on examples.
 - That advice comes within five seconds. A script tries the slowest position that we found, in a crowded last round.
 - All that's printed. Each shipment's fare, route, "won", "lost by" and "lost a tie" are compared with a model that tries every journey, on drawn networks. A script audits each company's printed accounts through a whole game.
-- The computer. Its moves go through the same rules as a person's, so each is checked as it's made, and the program would stop with a panic if one were refused. Tests have it answer positions that are built at random, and check its tolls and wharves there.
+- The rest of the computer's play. Its moves go through the same rules as a person's, so each is checked as it's made, and the program would stop with a panic if one were refused. Tests have it answer positions that are built at random, and check its tolls and wharves there.

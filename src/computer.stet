@@ -14,19 +14,28 @@ const horizon = 6
 
 // No toll on this line of the mover's would earn it more than the income, in this round.
 spec fn earns_no_more(duel: Game, id: LineId, income: Int) -> Bool {
+  if not takings.owns(duel.network, duel.mover(), [id]) { return true }
+  trial = Trial { built: duel.network, favored: duel.leader(), company: duel.mover(), lines: [id] }
   every toll: Toll {
     every shipments: [Shipment] {
-      if takings.owns(duel.network, duel.mover(), [id])
-          and Trial {
-            built: duel.network,
-            favored: duel.leader(),
-            company: duel.mover(),
-            lines: [id],
-          }.settles(duel.trades_in(duel.round()), Posting { toll }, shipments) {
+      if trial.settles(duel.trades_in(duel.round()), Posting { toll }, shipments) {
         freight.earned(shipments, duel.mover()) <= income
       }
     }
   }
+}
+
+// No change to one of the mover's tolls would earn it more than these shipments pay.
+pub spec fn no_toll_betters(duel: Game, shipments: [Shipment]) -> Bool {
+  every id: LineId {
+    earns_no_more(duel, id, freight.earned(shipments, duel.mover()))
+  }
+}
+
+// The game once these moves have been made, or none if one of them is refused.
+pub spec fn outcome(duel: Game, moves: [Move]) -> Game? {
+  last = moves.last() else return duel
+  after(try outcome(duel, moves[..moves.size - 1]), last)
 }
 
 // The moves to make, in order, before ending the turn.
@@ -35,9 +44,7 @@ pub fn plan_turn(duel: Game) -> List<Move> {
 
   // Once it has had the last word, no change to one of its tolls would earn it more.
   claim if not duel.is_leaders_turn {
-    played = after_all(duel, result)
-    income = freight.earned(played.forecast(), played.mover())
-    every id: LineId { earns_no_more(played, id, income) }
+    outcome(duel, result) is some(played) and no_toll_betters(played, played.forecast())
   }
 
   // The cheaper remedies come first, or a line would get the credit for traffic that a change of
@@ -60,10 +67,7 @@ pub fn plan_turn(duel: Game) -> List<Move> {
 
 // One of the mover's lines, and a toll on it that would earn more in this round.
 fn better_toll(duel: Game) -> (LineId, Toll)? {
-  claim if result is none {
-    income = freight.earned(duel.forecast(), duel.mover())
-    every id: LineId { earns_no_more(duel, id, income) }
-  }
+  claim if result is none { no_toll_betters(duel, duel.forecast()) }
 
   income = freight.income(duel.forecast(), duel.mover())
   for id in duel.network.lines_of(duel.mover()) {
@@ -113,8 +117,12 @@ fn after(duel: Game, move: Move) -> Game? {
 }
 
 fn after_all(duel: Game, moves: [Move]) -> Game {
+  claim identical(outcome(duel, moves), some(result))
+
   var changed = copy duel
-  for move in moves {
+  for i, move in moves {
+    invariant identical(outcome(duel, moves[..i]), some(changed))
+
     changed.play(move) catch _ { panic("the computer has tried its moves") }
   }
 

@@ -291,9 +291,19 @@ fn Session.begin_turn(edit self) -> Text {
 }
 
 fn Session.computer_turn(edit self) -> Text {
+  // With the last word, the forecast is what the accounts will show.
+  claim if not (old @duel).is_leaders_turn { computer.no_toll_betters(@duel, @duel.forecast()) }
+
   moves = computer.plan_turn(@duel)
   if moves.is_empty() { return "{@duel.mover().title} changes nothing.\n" }
-  moves.map(move => @play(move)).join("") catch _ { panic("the computer has tried its moves") }
+  var news = ""
+  for i, move in moves {
+    invariant identical(computer.outcome(old @duel, moves[..i]), some(@duel))
+
+    news += @play(move) catch _ { panic("the computer has tried its moves") }
+  }
+
+  news
 }
 
 fn Session.briefing(self) -> Text {
