@@ -90,6 +90,32 @@ test "the surveyor doesn't deny that a course exists when it has only shut itsel
     == "No free course runs through those places without touching itself.\n"
 }
 
+const burslem_is_shut = "Every mile into Burslem already has a line."
+
+test "a town that's shut is given as the reason, to either company and for any command" {
+  var sitting = two_people(1, "done; build a2 B c2; done")
+  expect sitting.ask("survey A B")[1].starts_with("It would cost")
+  _ = sitting.answer("build b1 B b3")
+  expect sitting.ask("survey B H") == [burslem_is_shut]
+  _ = sitting.answer("done")
+  for typed in ["survey A B", "survey b2 A", "appraise A B H", "build Ashby Burslem at 9"] {
+    expect sitting.ask(typed) == [burslem_is_shut]
+  }
+
+  expect sitting.ask("build A B at 1000") == ["A toll is a whole number of pounds, from 0 to 999."]
+  expect sitting.ask("survey A C A")
+    == ["No free course runs through those places without touching itself."]
+}
+
+test "the first shut place that's typed is named, and one free mile isn't shut" {
+  var sitting = two_people(1, "build a2 a1 b1; done; build a2 B c2; done; build b1 B; done")
+  expect sitting.ask("survey A B C")
+    == ["The surveyor reached Burslem, and found no way on to Cromford. Try naming more places."]
+  _ = sitting.answer_all("build A B; done")
+  expect sitting.ask("survey C a1 B") == ["Every mile into a1 already has a line."]
+  expect sitting.ask(each("survey C B a1", "survey B B")) == [burslem_is_shut]
+}
+
 test "the cheaper end's course is taken, and runs from the first place named" {
   var sitting = Session(game.generate(5), Company.all)
   expect sitting.answer("survey H G B")
