@@ -323,6 +323,7 @@ fn explain_impasse(countryside: Land, impasse: Impasse) -> Text {
     :cut_off(from, to) =>
       "The surveyor reached {countryside.place_name(from)}, and found no way on to "
         + "{countryside.place_name(to)}. Try naming more places."
+    :shut(site) => "Every mile into {countryside.place_name(site)} already has a line."
   }
 }
 

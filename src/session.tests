@@ -210,7 +210,8 @@ test "a course that exists is never denied, and naming all its sites gets just t
   expect sitting.answer("survey {names.join(" ")}").lines()[0] == names.join(" ")
   for gap in 2..10 {
     some_names = names.chunks(gap).map(stretch => stretch[0])
-    expect not sitting.answer("survey {some_names.join(" ")}").starts_with("No free course")
+    reply = sitting.answer("survey {some_names.join(" ")}")
+    expect not reply.starts_with("No free course") and not reply.starts_with("Every mile")
   }
 }
 

@@ -7,6 +7,15 @@ import ./network { Network }
 pub type Impasse =
   | no_course            // No free course runs through the places in that order.
   | cut_off(Site, Site)  // One might, if the earlier stretches took other ground.
+  | shut(Site)           // Every mile into this place has a line, so no other places would help.
+
+spec fn is_shut(built: Network, site: Site) -> Bool {
+  every other: Site {
+    if land.are_neighbors(site, other) {
+      any line in built.lines { line.has_mile(site, other) }
+    }
+  }
+}
 
 // Works from each end, and takes the cheaper course, or the first end's if they cost the same.
 // Either way, the course runs from the first place to the last. It still may not be the cheapest
@@ -25,7 +34,13 @@ pub fn course_through(built: Network, builder: Company, places: [Site]) -> List<
         and built.price_of_line(builder, first) <= built.price_of_line(builder, back)) {
     succeeds and result == back.reversed()
   } else if one_way(built, builder, places) fails impasse {
-    fails failure and failure == impasse
+    // The first place that has no free mile is the reason, if there is one.
+    fails failure
+      and if places.first_where(place => is_shut(built, place)) is some(site) {
+        failure == :shut(site)
+      } else {
+        failure == impasse
+      }
   } else {
     succeeds and result == one_way(built, builder, places)
   }
