@@ -27,7 +27,7 @@ None.
 - A town needs no bridge, so the companies meet there for nothing.
 - Every trade is known from the start. Ten are open in round 1, one more opens in each later round, and each is offered in full every round after that. Cargo that stays home doesn't pile up.
 - A line has no limit on its traffic, and no upkeep. It can't be sold, and counts for nothing at the end. Equal cash is a draw.
-- A mile between two sites holds one line, so a company can take a pass, or every way into a town.
+- A mile between two sites holds one line, so a company can take a pass.
 - A company's own lines join wherever they touch, with no fee.
 - Whoever comes second to a site pays for the bridge. Each company pays for its own tunnel.
 - A wharf serves both companies, whoever built it.
@@ -35,7 +35,7 @@ None.
 - `survey` and `build` work out two courses, one from each end. Each takes the cheapest free ground from one named place to the next, and never passes a site twice.
 - They take the cheaper of the two, counting all that the builder would pay, or the only one that's found. At the same price, they take the one from the first place named. Whether the company can pay is judged on the course that's taken.
 - They search no harder than that. An early stretch can make a later one dearer, or shut it out, so the course may not be the cheapest there is. Naming every site gets any course that's allowed.
-- If neither course is found, the message is about the one from the first place named.
+- If neither course is found, and every named place has a free mile, the message is about the one from the first place named. A place with no free mile is reported instead, even if a place is also named twice.
 - Whichever course is taken, the line runs from the first place named to the last. It's printed, listed and aged for the tie rule in that direction.
 - A `build` with no places never looks for another course. If either company has since taken one of its miles, it's refused, and the message names the first such mile.
 - A `build` with no places reports the first of these: a bad toll, a second line in the turn, a taken mile, a price above the quote, and too little cash.

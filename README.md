@@ -73,6 +73,8 @@ Every appraisal ends with that last line, whatever its value. A rival that under
 
 **Courses.** `survey` and `build` go from each place that you name to the next by the cheapest free ground. They try that from both ends, and take the cheaper course, or the one from your first place if the two cost the same. Either way, the line runs from your first place to your last. It still may not be the cheapest there is, since one stretch can get in the way of another. Naming more places may help, and naming every site gets any course that's allowed.
 
+**Shut towns.** A mile holds one line, and a company may take every mile into a town. No new line can then reach it. If you name a town or a site that has no free mile, whoever owns the lines, you're told "Every mile into Burslem already has a line", of the first such place that you typed.
+
 **Ties.** Of the routes with the lowest fare, cargo takes:
 1. the one with the fewest transfers, then
 2. the one with the fewest miles, then
@@ -109,7 +111,7 @@ The proofs cover the game's rules and its accounts, and not what's typed or prin
 
 **Courses**
 - Naming the same places in reverse order never changes a line's price, or whether a course is found.
-- The surveyor searches from both ends, and takes the cheaper course, or the only one found. At the same price, it takes the one from the first place named. If neither search finds one, it says why the search from the first place failed.
+- The surveyor searches from both ends, and takes the cheaper course, or the only one found. At the same price, it takes the one from the first place named. If neither search finds one, its reason is the first place named that has no free mile, or if they all have one, why the search from the first place failed.
 - When a `build` with places goes ahead, it builds the surveyor's course for that company, and charges that course's price. That it goes ahead whenever the rules allow is only tested.
 - With no places, `build` builds that company's last priced course, at the toll given and for what the course costs now, exactly when the rules allow that move and the course is no dearer than it was quoted. Otherwise, or if the company has priced nothing, it's refused and changes nothing. It never takes more of the company's cash than the quote.
 - Neither company starts with a priced line. A survey or a line's appraisal that isn't refused makes the surveyor's course the company's last priced line, and its price then the quote. It changes nothing else. No other command changes that line or its quote, and nor does anything that the rival does.

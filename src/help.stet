@@ -25,6 +25,7 @@ pub fn command_list() -> Text {
     The surveyor takes the cheapest way from each place to the next. It tries that from
     both ends, and keeps the cheaper course, or the one from your first place if they
     cost the same. That still may not be the cheapest there is, so try naming more places.
+    No course can reach a place once every mile into it has a line, and you're told so.
     With no places, build takes the course that survey or appraise last printed for you,
     even in an earlier turn, and charges what that course costs now. If that's more than you
     were last quoted, it builds nothing until you price the line again.
@@ -54,6 +55,7 @@ pub fn rules() -> Text {
       A tunnel through a crag costs {pounds(tunnel_cost)}.
       Meeting or crossing the rival's line outside a town takes a bridge, for {pounds(bridge_cost)}.
       A mile between two sites holds one line. Your own lines join where they touch.
+      A company may take every mile into a town, and so shut it to all new lines.
       Each town has a wharf, and either company can add one at a bridge, for {pounds(wharf_cost)}.
 
     Freight

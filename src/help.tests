@@ -12,6 +12,8 @@ test "the rules publish the prices that are charged" {
   )
 }
 
+expect rules().contains("A company may take every mile into a town, and so shut it")
+
 test "the rules publish the steps of the tie rule, in order" {
   (_, some(ties)) = rules().cut_text("Ties: ") else panic("the tie rule is published")
   expect ties.words().list().join(" ")
@@ -34,6 +36,7 @@ test "help says how a course is chosen, and that it may not be the cheapest" {
         "from both ends, and keeps the cheaper course",
         "the one from your first place if they cost the same",
         "still may not be the cheapest there is",
+        "No course can reach a place once every mile into it has a line",
       )
     )
 }

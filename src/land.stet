@@ -54,6 +54,8 @@ pub fn distance(a: Site, b: Site) -> Int {
 }
 
 pub fn neighbors(site: Site) -> List<Site> {
+  claim every other: Site { result.has(other) == are_neighbors(site, other) }
+
   on_the_map = [-columns, -1, 1, columns].filter_map(step => Site.of(site + step))
   on_the_map.filter(other => distance(site, other) == 1)
 }

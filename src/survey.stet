@@ -46,11 +46,22 @@ pub fn course_through(built: Network, builder: Company, places: [Site]) -> List<
   }
 
   backward: List<Site>? = one_way(built, builder, places.reversed()).reversed() catch _ { none }
-  forward = one_way(built, builder, places) catch impasse { return backward else fail impasse }
+  forward = one_way(built, builder, places) catch impasse {
+    if backward is some(course) { return course }
+    site = places.first_where(place => not has_free_mile(built, place)) else fail impasse
+    fail Impasse.shut(site)
+  }
+
   other = backward else return forward
   is_cheaper =
     built.works_for(builder, other).cost(builder) < built.works_for(builder, forward).cost(builder)
   if is_cheaper { other } else { forward }
+}
+
+fn has_free_mile(built: Network, site: Site) -> Bool {
+  claim result != is_shut(built, site)
+
+  land.neighbors(site).any(other => built.owner_of_mile(site, other) is none)
 }
 
 // Naming the places in reverse order never changes the price, or whether a course is found.
