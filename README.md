@@ -63,7 +63,7 @@ The last two lines are only for the leader. Their figure assumes that your rival
 
 The value is your income with the works, less your income without them, from this round through round 10. Each round has its own leader and open trades. It assumes that all posted tolls stay, that nothing else is built, and that a new line keeps the one toll that gives the highest value. The works pay for themselves in the first round in which the running sum reaches their cost, unless the whole value is below it. A wharf can lose you money, by diverting your cargo.
 
-Every appraisal ends with that last line, whatever its value. A rival that undercuts you or builds can leave you far less.
+Whatever its value, every appraisal ends with the line about what it assumes. A rival that undercuts you or builds can leave you far less.
 
 ## The rules
 - The companies take turns to lead. In its turn a company may build one line, add wharves, and set a toll on each of its lines, in pounds a ton for each mile. After both turns, cargo moves.

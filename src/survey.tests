@@ -16,9 +16,8 @@ test "a course visits its places in order, without touching itself" {
 }
 
 test "there's no course to a place whose miles are all taken" {
-  expect course_through(network_of([line(:road, "b1 a1 a2")]), :canal, sites("d4 a1")) fails :shut(
-    site
-  ) and site == at("a1")
+  built = network_of([line(:road, "b1 a1 a2")])
+  expect course_through(built, :canal, sites("d4 a1")) fails :shut(site) and site == at("a1")
 }
 
 test "a surveyed course can be built, and no detour is cheaper" (seed: u64, builder: Company) {
