@@ -1,6 +1,6 @@
 # Canal Over Turnpike
 
-A duel at the terminal between a canal company and a road company. Both build across the same countryside and set tolls, and the freight takes whichever mix of water and road is cheapest. The company with more cash after ten rounds wins.
+A duel at the terminal between a canal company and a road company. Both build across the same countryside and set tolls, and the freight takes whichever mix of water and road is cheapest. The company with more cash after ten rounds wins, and equal cash is a draw.
 
     stet build
     tmp/main                  # run the canal, against the computer
@@ -23,7 +23,7 @@ The road company replies, the cargo moves, and the accounts have rows such as th
     5t grain  Goole    Hythe       111    91  lost by 7  won 455   R1
     4t coal   Ashby    Cromford     75     -  -          -         home: no route
 
-Worth, Fare and "lost by" are pounds a ton, and "won" is the tolls on the whole shipment. Now `toll C1 12` would win the grain back. Type `help` for all the commands.
+Worth, Fare and "lost by" are pounds a ton, and "won" is the tolls on the whole shipment. Now `toll C1 12` would win the grain back. Type `help` for all the commands. `quit`, or the end of the input, leaves the game, and games aren't saved.
 
 ## Building the line that you last priced
 `build` with no places builds the course that `survey` or `appraise` last printed for your company, site for site and in that direction. So the turn above could begin:
@@ -38,7 +38,7 @@ Each company has its own last priced line, and keeps it from turn to turn until 
 You never pay more than you were last quoted. If the course has become dearer, as when your rival has since crossed it and it needs a bridge, `build` gives both prices and builds nothing until you price the line again. If it has become cheaper, you pay the lower price. If one of its miles has been taken, `build` says so and builds nothing.
 
 ## Asking for advice
-Two commands do the sums for you. Neither changes anything in the game, though an appraised line is remembered for `build`. Of equally good tolls, both name the lowest.
+Two commands do the sums for you, each within five seconds in an ordinary game. Both start from all that you've built and posted so far in this turn. Neither changes anything in the game, though an appraised line is remembered for `build`. Of equally good tolls, both name the lowest.
 
 **`advise C1`**, `advise C1 C2` or `advise all` tries each toll from 0 to 999 on those lines of yours, the same on all. It uses this round's cargo and leader, with everything else as it stands. For the road, it might print:
 
@@ -66,9 +66,9 @@ The value is your income with the works, less your income without them, from thi
 Whatever its value, every appraisal ends with the line about what it assumes. A rival that undercuts you or builds can leave you far less.
 
 ## The rules
-- The companies take turns to lead. In its turn a company may build one line, add wharves, and set a toll on each of its lines, in pounds a ton for each mile. After both turns, cargo moves.
+- The companies take turns to lead. In its turn a company may build one line, add wharves, and set a toll on each of its lines, in pounds a ton for each mile. A toll is a whole number from 0 to 999, and stays until it's changed. After both turns, cargo moves.
 - A canal is cheap on level ground, and needs a costly lock for each level up or down. Meeting or crossing the rival's line outside a town takes a bridge, and a crag takes a tunnel. Type `rules` for the prices.
-- Cargo can change carriers at a wharf, for £5 a ton. Each town has one, and more can be built at bridges.
+- Cargo can change carriers at a wharf, for £5 a ton, which goes to the porters and to neither company. Each town has one, and more can be built at bridges.
 - Cargo takes the route with the lowest fare, counting tolls and transfers. It stays home if that's more than its worth.
 
 **Courses.** `survey` and `build` go from each place that you name to the next by the cheapest free ground. They try that from both ends, and take the cheaper course, or the one from your first place if the two cost the same. Either way, the line runs from your first place to your last. It still may not be the cheapest there is, since one stretch can get in the way of another. Naming more places may help, and naming every site gets any course that's allowed.
