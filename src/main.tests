@@ -20,5 +20,9 @@ test "the end of the input is the same as quit" with scenarios {
 }
 
 test "a bad option is refused" with scenarios {
-  scenarios.run(main, autostart: false, () => { expect run_command("--seed -1").exit_code == 2 })
+  scenarios.run(main, autostart: false, () => {
+    expect run_command("--seed -1").exit_code == 2
+    refused = run_command("--play rail")
+    expect refused.exit_code == 2 and refused.stderr.contains("--play")
+  })
 }

@@ -863,3 +863,79 @@ test "whatever is typed, the answer is whole lines" (script: List<(u8, Text?)>) 
     expect sitting.answer("{phrases[choice % phrases.size]} {junk else ""}").ends_with("\n")
   }
 }
+
+test "advice starts from the tolls that have been posted in this turn" {
+  var sitting = two_people(1, "build G E H at 14; done; build B G H at 13; done; toll R1 16")
+  expect sitting.ask("advise R1")[4] == "A toll of 14 is best, and earns £2,254. You now earn £0."
+  _ = sitting.answer("undo")
+  expect sitting.ask("advise R1")[4]
+    == "A toll of 14 is best, and earns £2,254. You now earn £2,093."
+}
+
+test "an appraisal starts from what has been built and posted in this turn" {
+  var sitting = two_people(1, "build G E H at 14")
+  expect sitting.ask("appraise B G")[2]
+    == "At a toll of 14 it would add £17,640 by round 10, and pay for itself in round 2."
+  _ = sitting.answer("toll C1 5")
+  expect sitting.ask("appraise B G")[2]
+    == "At a toll of 19 it would add £17,080 by round 10, and pay for itself in round 2."
+  _ = sitting.answer("undo")
+  expect sitting.ask("appraise B G")[2] == "It would add nothing."
+}
+
+test "a line is valued in the direction that it's named, since that can settle a tie" {
+  var sitting = two_people(6, "done; build H C F at 8; done; done")
+  expect sitting.ask("appraise H E F")[..3] == [
+    "m2 n2 n3 n4 n5 n6 m6 m7 l7 k7",
+    "It would cost £3,300 for 9 miles, 3 locks.",
+    "At a toll of 8 it would add £9,160 by round 10, and pay for itself in round 5.",
+  ]
+  expect sitting.ask("appraise F E H")[..3] == [
+    "k7 l7 m7 m6 n6 n5 n4 n3 n2 m2",
+    "It would cost £3,300 for 9 miles, 3 locks.",
+    "At a toll of 8 it would add £9,376 by round 10, and pay for itself in round 5.",
+  ]
+}
+
+test "accounts shows the round that's named, or the last, and only one that's been played" {
+  var sitting = two_people(1, "build G E H at 13; done; build G H at 13; done")
+  _ = sitting.answer_all("toll R1 12; done; done")
+  expect sitting.ask("accounts 1").last() == "Tolls: Canal £1,001, Road £0. Porters' fees: £0."
+  expect sitting.ask("accounts").last() == "Tolls: Canal £546, Road £420. Porters' fees: £0."
+  expect sitting.ask("accounts 3") == ["That round hasn't been played."]
+}
+
+test "a mistake in typing says what to type" {
+  var sitting = coal_session()
+  expect sitting.ask("accounts last") == ["Name a round by its number, as in: accounts 2"]
+  expect sitting.ask("toll R1") == ["Name a line and a toll, as in: toll C1 12"]
+  expect sitting.ask("dig") == ["That isn't a command. Type help to see them."]
+}
+
+test "help, rules and cargo each show their own page" {
+  var sitting = two_people(1, "")
+  expect sitting.answer("help") == help.command_list()
+  expect sitting.answer("rules") == help.rules()
+  expect sitting.ask("cargo").last() == "4t iron   Dudley   Cromford     65  from round 10"
+}
+
+test "a duel in which nobody builds is a draw" {
+  var sitting = two_people(3, "done;".repeat(19))
+  expect sitting.answer("done").ends_with("\n\nThe duel is a draw.\n")
+  expect sitting.is_finished()
+}
+
+test "the computer reports each line, wharf and toll of its turn, or that it has changed nothing" {
+  var sitting = Session(game.generate(16), [:canal])
+  printed = sitting.answer_all("build A B C at 8; done; build E G at 9; done; done; done; done")
+  for news in [
+    "Road leads ==\nRoad builds R2, Elland - n6, at a toll of 2.\n  It costs £750 for 3 miles.\n"
+      + "Road builds a wharf at e6 for £300.\nRoad sets the toll on R1 to 10 (it was 12).\n\n",
+    "last word ==\nRoad builds R5, Ashby - Dudley, at a toll of 1.\n"
+      + "  It costs £1,700 for 6 miles, 2 cuttings.\nRoad sets the toll on R2 to 4 (it was 2).\n"
+      + "Road sets the toll on R4 to 5 (it was 4).\n\n",
+    "== Round 6 of 10: Road leads ==\nRoad changes nothing.\n",
+  ] {
+    expect printed.contains(news)
+  }
+}
