@@ -1,29 +1,17 @@
 // Works out what each toll on some lines would earn in this round, and which is best.
 import ./bands { Band }
 import ./company { Company }
+import ./earnings { Choice }
 import ./freight { Shipment, Trade }
 import ./game { Game }
 import ./network { LineId, Toll, max_toll }
 import ./takings { Incomes, Posting, Takings, Trial }
-
-pub data Choice { toll: Toll, earnings: Int }
 
 // The incomes at a toll, and the trades that a pound more would move.
 pub data Row { up_to: Toll, incomes: Incomes, lost: List<Trade> }
 
 // Only the leader has a reply to fear, and so a best toll after it.
 pub data Advice { rows: List<Row>, best: Choice, earned_now: Int, after_reply: Choice? }
-
-// The choice earns what it says, no other toll earns more, and no lower one earns as much.
-pub spec fn Choice.stands_against(self, toll: Toll, earnings: Int) -> Bool {
-  if toll == @toll {
-    earnings == @earnings
-  } else if toll < @toll {
-    earnings < @earnings
-  } else {
-    earnings <= @earnings
-  }
-}
 
 // The rival has changed no toll, or the toll on one of its own lines.
 spec fn is_reply(trial: Trial, toll: Toll, posting: Posting) -> Bool {
@@ -72,13 +60,7 @@ pub fn advise(duel: Game, lines: [LineId]) -> Advice {
   }
 
   // The best toll earns what's said, and no other does better.
-  claim every toll: Toll {
-    every shipments: [Shipment] {
-      if asked.settles(cargo, Posting { toll }, shipments) {
-        result.best.stands_against(toll, freight.earned(shipments, duel.mover()))
-      }
-    }
-  }
+  claim result.best.is_best_for(asked, cargo)
 
   // The same goes for the leader's best toll after the rival's best reply.
   claim (result.after_reply is not none) == duel.is_leaders_turn
@@ -94,40 +76,17 @@ pub fn advise(duel: Game, lines: [LineId]) -> Advice {
   trial = Trial { built: duel.network, favored: duel.leader(), company: duel.mover(), lines }
   trades = duel.trades_in(duel.round())
   table = trades.map(trade => trial.by_toll(trade))
-  incomes = incomes_by_toll(trial, trades, table)
+  incomes = earnings.incomes_by_toll(trial, trades, table)
   Advice {
     rows: rows_of(trades, table, incomes),
-    best: best_for_owner(incomes),
+    best: earnings.best_for_owner(incomes),
     earned_now: freight.income(duel.forecast(), duel.mover()),
     after_reply: if duel.is_leaders_turn {
-      best_for_owner(after_replies(trial, trades, incomes))
+      earnings.best_for_owner(after_replies(trial, trades, incomes))
     } else {
       none
     },
   }
-}
-
-pub fn incomes_by_toll(
-  trial: Trial,
-  trades: [Trade],
-  table: [List<Band<Takings>>],
-) -> List<Incomes> {
-  proved require table.size == trades.size
-  proved require every i, found in table { trial.foretells_tolls(trades[i], found) }
-  claim result.size == max_toll + 1
-  claim every toll: Toll { trial.yields(trades, Posting { toll }, result[toll]) }
-
-  var incomes = List<Incomes>()
-  for toll in 0..max_toll + 1 {
-    invariant incomes.size == toll
-
-    paid = table.map(found => bands.band_at(found, toll).value)
-    sum = takings.total(paid, toll, 0)
-    proof takings.total_is_yielded(trial, trades, Posting { toll }, paid, sum)
-    incomes.push(sum)
-  }
-
-  incomes
 }
 
 fn rows_of(trades: [Trade], table: [List<Band<Takings>>], incomes: [Incomes]) -> List<Row> {
@@ -292,24 +251,4 @@ proof fn lower_reply_is_no_better(
 // Of equally good replies, the rival makes the one that's worst for the leader.
 fn is_better_reply(a: Incomes, b: Incomes) -> Bool {
   a.rival > b.rival or (a.rival == b.rival and a.own < b.own)
-}
-
-fn best_for_owner(incomes: [Incomes]) -> Choice {
-  require incomes.size == max_toll + 1
-  claim every toll: Toll { result.stands_against(toll, incomes[toll].own) }
-
-  best_of(incomes.map(both => both.own))
-}
-
-// Takes the earnings at each toll.
-pub fn best_of(earnings: [Int]) -> Choice {
-  require earnings.size == max_toll + 1
-  claim every toll: Toll { result.stands_against(toll, earnings[toll]) }
-
-  var best = Choice { toll: 0, earnings: earnings[0] }
-  for toll in 1..earnings.size {
-    if earnings[toll] > best.earnings { best = Choice { toll, earnings: earnings[toll] } }
-  }
-
-  best
 }

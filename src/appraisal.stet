@@ -1,6 +1,6 @@
 // Values new works by what they'd add to the mover's income for the rest of the duel, if all the
 // posted tolls stayed and nothing else were built.
-import ./advice { Choice }
+import ./earnings { Choice }
 import ./freight { Shipment }
 import ./game { Game }
 import ./land { Site }
@@ -95,7 +95,7 @@ pub fn of_line(duel: Game, course: [Site]) -> Appraisal {
   futures = futures_by_toll(duel, built, duel.network.lines.size)
 
   // The income without the line is the same at every toll, so it has no part in choosing one.
-  toll = advice.best_of(futures.map(incomes => incomes.sum())).toll
+  toll = earnings.best_of(futures.map(incomes => incomes.sum())).toll
   appraise(duel, futures[toll], duel.cost_of(:line(course, toll)), toll)
 }
 
@@ -218,22 +218,22 @@ fn futures_by_toll(duel: Game, built: Network, id: LineId) -> List<List<Int>> {
   var by_round = List<List<Int>>()
   for round in duel.round()..game.rounds + 1 {
     invariant by_round.size == round - duel.round()
-    invariant every i, earnings in by_round {
-      are_earnings_in(duel, asked, duel.round() + i, earnings)
+    invariant every i, by_toll in by_round {
+      are_earnings_in(duel, asked, duel.round() + i, by_toll)
     }
 
     by_round.push(earnings_in(duel, built, id, round))
   }
 
-  List.filled_by(max_toll + 1, toll => by_round.map(earnings => earnings[toll]))
+  List.filled_by(max_toll + 1, toll => by_round.map(by_toll => by_toll[toll]))
 }
 
-spec fn are_earnings_in(duel: Game, asked: Trial, round: Int, earnings: [Int]) -> Bool {
-  earnings.size == max_toll + 1 and every toll: Toll {
+spec fn are_earnings_in(duel: Game, asked: Trial, round: Int, by_toll: [Int]) -> Bool {
+  by_toll.size == max_toll + 1 and every toll: Toll {
     every priced: Network {
       every income: Int {
         if asked.posts(Posting { toll }, priced) and is_income_in(duel, priced, round, income) {
-          income == earnings[toll]
+          income == by_toll[toll]
         }
       }
     }
@@ -251,6 +251,6 @@ fn earnings_in(duel: Game, built: Network, id: LineId, round: Int) -> List<Int> 
 
   trial = Trial { built, favored: game.leader_in(round), company: duel.mover(), lines: [id] }
   trades = duel.trades_in(round)
-  incomes = advice.incomes_by_toll(trial, trades, trades.map(trade => trial.by_toll(trade)))
+  incomes = earnings.incomes_by_toll(trial, trades, trades.map(trade => trial.by_toll(trade)))
   incomes.map(both => both.own)
 }

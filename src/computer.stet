@@ -1,6 +1,5 @@
 // The computer's turn. It values each project by the most that it could charge there, which draws
 // it to bottlenecks: the links that much cargo needs, and that have no cheap way round.
-import ./advice
 import ./freight { Shipment }
 import ./game { Game, Move }
 import ./land { Site }
@@ -71,7 +70,7 @@ fn better_toll(duel: Game) -> (LineId, Toll)? {
 
   income = freight.income(duel.forecast(), duel.mover())
   for id in duel.network.lines_of(duel.mover()) {
-    best = advice.advise(duel, [id]).best
+    best = this_round(duel).best_toll(duel.network, [id])
     if best.earnings > income { return (id, best.toll) }
   }
 
@@ -174,10 +173,10 @@ fn with_best_line(duel: Game) -> Game {
   for course in candidate_courses(duel) {
     with_line = after(duel, :line(course, 0)) else continue
     changed = after(with_line, :wharf(course[course.size - 1])) else with_line
-    trial = outlook(duel).best_toll(changed.network, [id])
-    expected = changed.cash(duel.mover()) + trial.income
+    choice = outlook(duel).best_toll(changed.network, [id])
+    expected = changed.cash(duel.mover()) + choice.earnings
     if expected > best_prospects {
-      best = with_toll(changed, id, trial.toll)
+      best = with_toll(changed, id, choice.toll)
       best_prospects = expected
     }
   }

@@ -1,18 +1,17 @@
 // How the computer sets tolls. It tries them on the real shippers, so a line that cargo can't avoid
 // is priced up to the cargo's worth, and one that it can is priced just under the way round.
 import ./company { Company }
+import ./earnings { Choice }
 import ./freight { Trade }
 import ./land { Site }
-import ./network { LineId, Network, Toll, max_toll }
+import ./network { LineId, Network, max_toll }
+import ./takings { Trial }
 
 // The cargo that tolls are tried on, and who wins its dead heats.
 pub data Market { trades: List<Trade>, favored: Company }
 
 // Lines of one company that are given the same toll.
 type Group = List<LineId> where it.size > 0
-
-// What came of one toll on a group of lines. The income is their owner's, from all its lines.
-pub data Trial { toll: Toll, ton_miles: Int, income: Int }
 
 pub fn Market.income(self, built: Network, company: Company) -> Int {
   freight.income(freight.ship_all(built, @trades, @favored), company)
@@ -26,41 +25,9 @@ pub fn Market.wharves_used(self, built: Network) -> List<Site> {
 }
 
 // The toll that earns the group's owner most, if no other toll changes.
-pub fn Market.best_toll(self, built: Network, group: Group) -> Trial {
-  var draft = copy built
-  free = @try_toll(edit draft, group, 0)
-  dearest = @try_toll(edit draft, group, max_toll)
-  @best_between(edit draft, group, free, dearest)
-}
-
-// A higher toll never brings a group more traffic. So where two tolls get the same traffic, no
-// cargo changes its route between them, and the tolls in between needn't be tried.
-fn Market.best_between(self, edit built: Network, group: Group, low: Trial, high: Trial) -> Trial {
-  if low.ton_miles == high.ton_miles or high.toll - low.toll <= 1 { return better(low, high) }
-  middle = @try_toll(edit built, group, (low.toll + high.toll) / 2)
-  better(
-    @best_between(edit built, group, low, middle),
-    @best_between(edit built, group, middle, high),
-  )
-}
-
-fn better(low: Trial, high: Trial) -> Trial {
-  if high.income > low.income { high } else { low }
-}
-
-fn Market.try_toll(self, edit built: Network, group: Group, toll: Toll) -> Trial {
-  set_tolls(edit built, group, toll)
-  shipments = freight.ship_all(built, @trades, @favored)
-  ton_miles = shipments.sum(shipment => {
-    :carried(route) = shipment.outcome else return 0
-    shipment.trade.tons * route.count(leg => leg.line is some(id) and group.has(id))
-  })
-
-  Trial { toll, ton_miles, income: freight.income(shipments, built.lines[group[0]].owner) }
-}
-
-fn set_tolls(edit built: Network, ids: [LineId], toll: Toll) {
-  for id in ids { built.set_toll(id, toll) }
+pub fn Market.best_toll(self, built: Network, group: Group) -> Choice {
+  trial = Trial { built, favored: @favored, company: built.lines[group[0]].owner, lines: group }
+  earnings.best_toll(trial, @trades)
 }
 
 // Sets the company's tolls to earn the most that it can find.
@@ -69,8 +36,7 @@ pub fn Market.tune_tolls(self, edit built: Network, company: Company) {
   @improve_tolls(edit built, company, groups)
 
   // Two cheap lines side by side hold each other's tolls down, so it also starts from the top.
-  var afresh = copy built
-  set_tolls(edit afresh, built.lines_of(company), max_toll)
+  var afresh = built.with_toll(built.lines_of(company), max_toll)
   @improve_tolls(edit afresh, company, groups)
   if @income(afresh, company) > @income(built, company) { built = afresh }
 }
@@ -83,9 +49,8 @@ fn single_lines(built: Network, company: Company) -> List<Group> {
 // take a cut on all of them at once.
 fn Market.through_routes(self, built: Network, company: Company) -> List<Group> {
   own = built.lines_of(company)
-  var free = copy built, groups = List<Group>()
-  set_tolls(edit free, own, 0)
-  for shipment in freight.ship_all(free, @trades, @favored) {
+  var groups = List<Group>()
+  for shipment in freight.ship_all(built.with_toll(own, 0), @trades, @favored) {
     :carried(route) = shipment.outcome else continue
     used = own.filter(id => route.any(leg => leg.line == id))
     if used.size > 1 { groups.push_unique(used) }
@@ -101,9 +66,9 @@ fn Market.improve_tolls(self, edit built: Network, company: Company, groups: [Gr
     before = income
     for group in groups {
       best = @best_toll(built, group)
-      if best.income > income {
-        set_tolls(edit built, group, best.toll)
-        income = best.income
+      if best.earnings > income {
+        built = built.with_toll(group, best.toll)
+        income = best.earnings
       }
     }
 

@@ -8,7 +8,7 @@ fn coal_market(favored: Company) -> Market {
 
 test "a bottleneck takes all that the cargo has left to pay" {
   built = network_of([line(:road, "b2 c2 d2", 10), line(:canal, "d2 e2 f2")])
-  expect coal_market(:road).best_toll(built, [1]) == Trial { toll: 37, ton_miles: 4, income: 148 }
+  expect coal_market(:road).best_toll(built, [1]) == Choice { toll: 37, earnings: 2 * 2 * 37 }
 }
 
 test "a rival is undercut, or matched if the tie is won" {
@@ -80,7 +80,7 @@ test "skipping tolls never misses the best one" (
     most = max(most, market.income(built, :canal))
   }
 
-  expect market.best_toll(built, group).income == most
+  expect market.best_toll(built, group).earnings == most
 }
 
 // One way by canal, cut into lines at random, each at any toll.
