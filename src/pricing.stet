@@ -76,15 +76,19 @@ fn Market.improve_tolls(self, edit built: Network, company: Company, groups: [Gr
   }
 }
 
+// The percentages of each toll that the leader tries. Every try costs a search for the rival's
+// reply, so it samples a small, a middling and a deep cut. No rule depends on the exact figures,
+// but other ones would change the computer's moves.
+const guarded_percents = [80, 60, 40]
+
 // For the company that moves first: cuts its tolls as far as pays, once the rival has replied to
 // them.
 pub fn Market.guard_tolls(self, edit built: Network, company: Company) {
   var income = @income_after_reply(built, company)
   for id in built.lines_of(company) {
     unguarded = built.lines[id].toll
-    for percent in [80, 60, 40] {
-      var draft = copy built
-      draft.set_toll(id, unguarded * percent / 100)
+    for percent in guarded_percents {
+      draft = built.with_toll([id], unguarded * percent / 100)
       guarded_income = @income_after_reply(draft, company)
       if guarded_income > income {
         built = draft
