@@ -31,36 +31,62 @@ pub spec fn no_toll_betters(duel: Game, shipments: [Shipment]) -> Bool {
   }
 }
 
-// The game once these moves have been made, or none if one of them is refused.
-pub spec fn outcome(duel: Game, moves: [Move]) -> Game? {
+// What `after_moves` gives, stated for claims. It's none if one of the moves is refused.
+pub spec fn replayed(duel: Game, moves: [Move]) -> Game? {
   last = moves.last() else return duel
-  after(try outcome(duel, moves[..moves.size - 1]), last)
+  try_move(try replayed(duel, moves[..moves.size - 1]), last)
 }
 
-// The moves to make, in order, before ending the turn.
+// The moves to make, in order, before ending the turn. No toll is set twice.
 pub fn plan_turn(duel: Game) -> List<Move> {
   require not duel.is_over()
 
   // Once it has had the last word, no change to one of its tolls would earn it more.
   claim if not duel.is_leaders_turn {
-    outcome(duel, result) is some(played) and no_toll_betters(played, played.forecast())
+    replayed(duel, result) is some(played) and no_toll_betters(played, played.forecast())
   }
 
+  draft = draft_works(duel)
+  moves = moves_without_unused_wharves(duel, draft, priced_for_this_round(draft))
+
+  // The leader's tolls are meant to survive a reply, and not to earn the most as things stand.
+  if duel.is_leaders_turn { moves } else { retry_tolls(duel, draft, moves) }
+}
+
+// The game with the works that would pay, at tolls that suit all the rounds within the horizon.
+fn draft_works(duel: Game) -> Game {
   // The cheaper remedies come first, or a line would get the credit for traffic that a change of
   // toll or a wharf could have won.
-  draft = with_best_line(with_wharves(with_tuned_tolls(duel)))
-  var planned = priced_for_this_round(draft)
-  loop {
-    needed = wharves_needed(draft, planned)
-    moves = moves_between(duel.network, planned)
-      .filter(move => move is not :wharf(site) or needed.has(site))
-    if duel.is_leaders_turn { return moves }
+  with_best_line(with_wharves(with_tuned_tolls(duel)))
+}
 
-    // A wharf that's been left out may have held a toll down, and a new toll may leave another
-    // wharf unused. Each time round earns more, so this ends.
-    played = after_all(duel, moves)
+fn priced_for_this_round(duel: Game) -> Network {
+  market = this_round(duel)
+  var priced = copy duel.network
+  market.tune_tolls(edit priced, duel.mover())
+  if duel.is_leaders_turn { market.guard_tolls(edit priced, duel.mover()) }
+  priced
+}
+
+// A wharf in the draft may turn out needless, once the line and the tolls are settled. Cargo that's
+// yet to open is tried at the draft's tolls, since this round's weren't set for it.
+fn moves_without_unused_wharves(duel: Game, draft: Game, planned: Network) -> List<Move> {
+  now = this_round(draft)
+  later = outlook(draft)
+  used = now.wharves_used(planned)
+    + Market { ..later, trades: later.trades[now.trades.size..] }.wharves_used(draft.network)
+  moves_between(duel.network, planned).filter(move => move is not :wharf(site) or used.has(site))
+}
+
+// A wharf that's been left out may have held a toll down, and a new toll may leave another wharf
+// unused. Each time round earns more, so this ends.
+fn retry_tolls(duel: Game, draft: Game, take moves: List<Move>) -> List<Move> {
+  claim replayed(duel, result) is some(played) and no_toll_betters(played, played.forecast())
+
+  loop {
+    played = after_moves(duel, moves)
     (id, toll) = better_toll(played) else return moves
-    planned = played.network.with_toll([id], toll)
+    moves = moves_without_unused_wharves(duel, draft, played.network.with_toll([id], toll))
   }
 }
 
@@ -81,23 +107,6 @@ fn this_round(duel: Game) -> Market {
   Market { trades: duel.trades_in(duel.round()), favored: duel.leader() }
 }
 
-fn priced_for_this_round(duel: Game) -> Network {
-  market = this_round(duel)
-  var priced = copy duel.network
-  market.tune_tolls(edit priced, duel.mover())
-  if duel.is_leaders_turn { market.guard_tolls(edit priced, duel.mover()) }
-  priced
-}
-
-// A wharf in the draft may turn out needless, once the line and the tolls are settled. Cargo that's
-// yet to open is tried at the draft's tolls, since this round's weren't set for it.
-fn wharves_needed(draft: Game, planned: Network) -> List<Site> {
-  now = this_round(draft)
-  later = outlook(draft)
-  now.wharves_used(planned)
-    + Market { ..later, trades: later.trades[now.trades.size..] }.wharves_used(draft.network)
-}
-
 fn moves_between(before: Network, planned: Network) -> List<Move> {
   var moves = planned.lines[before.lines.size..].map(line => Move.line(line.course, line.toll))
   for site in planned.wharves[before.wharves.size..] { moves.push(:wharf(site)) }
@@ -108,19 +117,21 @@ fn moves_between(before: Network, planned: Network) -> List<Move> {
   moves
 }
 
-// The game after a move, or none if the rules or the company's cash don't allow it.
-fn after(duel: Game, move: Move) -> Game? {
+// The game after a move that may be refused, or none if the rules or the cash don't allow it.
+fn try_move(duel: Game, move: Move) -> Game? {
   var changed = copy duel
   changed.play(move) catch _ { return none }
   changed
 }
 
-fn after_all(duel: Game, moves: [Move]) -> Game {
-  claim identical(outcome(duel, moves), some(result))
+// The game after moves that the computer knows to be allowed.
+pub fn after_moves(duel: Game, moves: [Move]) -> Game {
+  claim identical(replayed(duel, moves), some(result))
+  claim result.accounts == duel.accounts, result.is_leaders_turn == duel.is_leaders_turn
 
   var changed = copy duel
   for i, move in moves {
-    invariant identical(outcome(duel, moves[..i]), some(changed))
+    invariant identical(replayed(duel, moves[..i]), some(changed))
 
     changed.play(move) catch _ { panic("the computer has tried its moves") }
   }
@@ -128,15 +139,10 @@ fn after_all(duel: Game, moves: [Move]) -> Game {
   changed
 }
 
-fn with_toll(duel: Game, id: LineId, toll: Toll) -> Game {
-  after(duel, :toll(id, toll)) else panic("the line is the computer's own")
-}
-
 fn with_tuned_tolls(duel: Game) -> Game {
-  var priced = copy duel.network, draft = copy duel
+  var priced = copy duel.network
   outlook(duel).tune_tolls(edit priced, duel.mover())
-  for id in priced.lines_of(duel.mover()) { draft = with_toll(draft, id, priced.lines[id].toll) }
-  draft
+  after_moves(duel, moves_between(duel.network, priced))
 }
 
 // Projects are judged on all the cargo that will be offered within the horizon, as if it went at
@@ -159,7 +165,7 @@ fn prospects(duel: Game) -> Int {
 
 fn with_wharves(take duel: Game) -> Game {
   for site in copy duel.network.bridges {
-    changed = after(duel, :wharf(site)) else continue
+    changed = try_move(duel, :wharf(site)) else continue
     if prospects(changed) > prospects(duel) { duel = changed }
   }
 
@@ -171,12 +177,12 @@ fn with_best_line(duel: Game) -> Game {
   id = duel.network.lines.size
   var best = copy duel, best_prospects = prospects(duel)
   for course in candidate_courses(duel) {
-    with_line = after(duel, :line(course, 0)) else continue
-    changed = after(with_line, :wharf(course[course.size - 1])) else with_line
+    with_line = try_move(duel, :line(course, 0)) else continue
+    changed = try_move(with_line, :wharf(course[course.size - 1])) else with_line
     choice = outlook(duel).best_toll(changed.network, [id])
     expected = changed.cash(duel.mover()) + choice.earnings
     if expected > best_prospects {
-      best = with_toll(changed, id, choice.toll)
+      best = after_moves(changed, [:toll(id, choice.toll)])
       best_prospects = expected
     }
   }

@@ -78,7 +78,7 @@ fn check_turn(seed: u64) {
   highest_worth = duel.trades.map(trade => Int(trade.worth)).max() else panic("there are trades")
   for id in duel.network.lines_of(duel.mover()) {
     for toll in 0..=highest_worth + 1 {
-      expect freight.income(with_toll(duel, id, toll).forecast(), duel.mover()) <= income
+      expect freight.income(after_moves(duel, [:toll(id, toll)]).forecast(), duel.mover()) <= income
     }
   }
 }
@@ -112,7 +112,10 @@ fn leaders_income_after_reply(take duel: Game) -> Int {
   duel.end_turn()
   [id] = duel.network.lines_of(duel.mover()) else panic("the rival has one line")
   var replies = List<List<freight.Shipment>>()
-  for toll in 0..=50 { replies.push(with_toll(duel, id, toll).forecast()) }
+  for toll in 0..=50 {
+    replies.push(after_moves(duel, [:toll(id, toll)]).forecast())
+  }
+
   best = replies.max_by(reply => freight.income(reply, duel.mover())) else panic("there are tolls")
   freight.income(best, duel.leader())
 }
@@ -144,7 +147,7 @@ test "leading round 2 of seed 1, it takes less before the reply so as to keep mo
   }
 
   // This is what it would charge on R1 if the canal couldn't reply.
-  unguarded = with_toll(duel, 1, 14)
+  unguarded = after_moves(duel, [:toll(1, 14)])
   expect freight.income(duel.forecast(), :road) < freight.income(unguarded.forecast(), :road)
   expect leaders_income_after_reply(duel) > leaders_income_after_reply(unguarded)
   expect duel.network.lines[1].toll == 5

@@ -4,7 +4,7 @@ import ./advice { Advice }
 import ./appraisal { Appraisal }
 import ./company { Company }
 import ./freight { Shipment, Trade }
-import ./game { Game }
+import ./game { Game, Move }
 import ./land { Site }
 import ./network { Network }
 import ./routes { Leg }
@@ -114,6 +114,21 @@ pub fn estimate(built: Network, builder: Company, course: [Site]) -> Text {
   }
 
   "{pounds(works.cost(builder))} for {items.join(", ")}"
+}
+
+// Tells of a move that has been made. Other moves of the same turn may also lie between the two
+// networks, so long as no toll was set twice.
+pub fn news(company: Company, move: Move, before: Network, after: Network) -> Text {
+  deed = match move {
+    :line(course, toll) =>
+      "builds {after.line_name(before.lines.size)}, {landmarks(before, course)}, "
+        + "at a toll of {toll}.\n  It costs {estimate(before, company, course)}"
+    :wharf(site) => "builds a wharf at {land.site_name(site)} for {pounds(network.wharf_cost)}"
+    :toll(id, toll) =>
+      "sets the toll on {before.line_name(id)} to {toll} (it was {before.lines[id].toll})"
+  }
+
+  "{company.title} {deed}.\n"
 }
 
 pub fn toll_advice(company: Company, advised: Advice) -> Text {

@@ -244,21 +244,11 @@ fn Session.build_quoted(edit self, quoted: Quote, toll: Toll) -> Text {
 
 fn Session.cash_left(self) -> Text { "That leaves {pounds(@duel.cash(@duel.mover()))}.\n" }
 
-// Makes a move, and returns the news of it.
+// Makes a person's move, and returns the news of it.
 fn Session.play(edit self, move: Move) -> Text {
-  company = @duel.mover()
   before = @duel.network
   @duel.play(move)
-  news = match move {
-    :line(course, toll) =>
-      "builds {@duel.network.line_name(before.lines.size)}, {reports.landmarks(before, course)}, "
-        + "at a toll of {toll}.\n  It costs {reports.estimate(before, company, course)}"
-    :wharf(site) => "builds a wharf at {site_name(site)} for {pounds(network.wharf_cost)}"
-    :toll(id, toll) =>
-      "sets the toll on {before.line_name(id)} to {toll} (it was {before.lines[id].toll})"
-  }
-
-  "{company.title} {news}.\n"
+  reports.news(@duel.mover(), move, before, @duel.network)
 }
 
 fn Session.end_turn(edit self) -> Text {
@@ -296,14 +286,9 @@ fn Session.computer_turn(edit self) -> Text {
 
   moves = computer.plan_turn(@duel)
   if moves.is_empty() { return "{@duel.mover().title} changes nothing.\n" }
-  var news = ""
-  for i, move in moves {
-    invariant identical(computer.outcome(old @duel, moves[..i]), some(@duel))
-
-    news += @play(move) catch _ { panic("the computer has tried its moves") }
-  }
-
-  news
+  before = @duel.network
+  @duel = computer.after_moves(@duel, moves)
+  moves.map(move => reports.news(@duel.mover(), move, before, @duel.network)).join("")
 }
 
 fn Session.briefing(self) -> Text {
