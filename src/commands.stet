@@ -24,6 +24,7 @@ pub type Command =
   | done
   | quit
 
+// A command that can't be read, or that names something that doesn't exist.
 pub table Mistake | message: Str {
   unknown_command | "That isn't a command. Type help to see them."
   unknown_place   | "A place is a town's name or letter, or a site from a1 to o9."
@@ -34,6 +35,8 @@ pub table Mistake | message: Str {
   advise_usage    | "Name your lines, as in: advise C1"
   wharf_usage     | "Name one bridge, as in: wharf c4"
   bad_round       | "Name a round by its number, as in: accounts 2"
+  no_accounts     | "That round hasn't been played."
+  no_lines        | "You have no lines yet."
 }
 
 pub fn parse(built: Network, typed: Str) -> Command {

@@ -11,7 +11,11 @@ const opening_trades = 10
 
 pub type Move = line(course: List<Site>, toll: Toll) | wharf(Site) | toll(LineId, Toll)
 
-pub type Refusal = already_built | not_your_line | too_poor(cost: Int, cash: Int)
+pub type Refusal =
+  | already_built
+  | not_your_line
+  | too_poor(cost: Int, cash: Int)
+  | above_quote(cost: Int, quoted: Int)
 
 data Outlay { company: Company, cost: Int }
 

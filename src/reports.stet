@@ -1,15 +1,45 @@
-// The tables and sentences that tell the players how things stand.
+// The tables and sentences that tell the players how things stand, what has happened, and why a
+// move is refused. A mistake in a command has its message in commands.stet.
 import unicode
 import ./advice { Advice }
 import ./appraisal { Appraisal }
 import ./company { Company }
 import ./freight { Shipment, Trade }
-import ./game { Game, Move }
-import ./land { Site }
-import ./network { Network }
+import ./game { Game, Move, Refusal }
+import ./land { Land, Site, site_name }
+import ./map
+import ./network { Network, Obstacle }
 import ./routes { Leg }
+import ./survey { Impasse }
+
+pub const undone: Str = "Your turn starts again.\n"
+pub const left_unfinished: Str = "The duel is left unfinished.\n"
 
 pub fn pounds(amount: Int) -> Text { "£{amount.with_commas()}" }
+
+pub fn welcome(duel: Game) -> Text {
+  "Type help for the commands, and rules for the rules.\n\n" + trades(duel)
+}
+
+pub fn turn_heading(duel: Game) -> Text {
+  role = if duel.is_leaders_turn { "leads" } else { "has the last word" }
+  "\n== Round {duel.round()} of {game.rounds}: {duel.mover().title} {role} ==\n"
+}
+
+// What a person sees at the start of a turn.
+pub fn briefing(duel: Game) -> Text {
+  company = duel.mover()
+  "{map.draw(duel.network)}\n{lines(duel.network)}\n"
+    + "{company.title} has {pounds(duel.cash(company))}. Build, set your tolls, and type done.\n"
+}
+
+pub fn forecast(duel: Game) -> Text {
+  "If nothing else changes this round:\n" + accounts(duel.network, duel.forecast())
+}
+
+pub fn accounts_for_round(round: Int, built: Network, shipments: [Shipment]) -> Text {
+  "Accounts for round {round}\n" + accounts(built, shipments)
+}
 
 // A row for each shipment, saying which company won it and which lost it.
 pub fn accounts(built: Network, shipments: [Shipment]) -> Text {
@@ -55,7 +85,7 @@ fn verdict(built: Network, shipment: Shipment, company: Company) -> Text {
 fn itinerary(built: Network, route: [Leg]) -> Text {
   var names = route.map(leg => {
     if leg.line is some(id) { return built.line_name(id) }
-    town = built.land.town_at(leg.from.site) else return "[{land.site_name(leg.from.site)}]"
+    town = built.land.town_at(leg.from.site) else return "[{site_name(leg.from.site)}]"
     "[{town.initial()}]"
   })
 
@@ -116,6 +146,13 @@ pub fn estimate(built: Network, builder: Company, course: [Site]) -> Text {
   "{pounds(works.cost(builder))} for {items.join(", ")}"
 }
 
+pub fn line_quote(built: Network, builder: Company, course: [Site]) -> Text {
+  "{course.map(site => site_name(site)).join(" ")}\n"
+    + "It would cost {estimate(built, builder, course)}.\n"
+}
+
+pub fn wharf_quote() -> Text { "It would cost {pounds(network.wharf_cost)}.\n" }
+
 // Tells of a move that has been made. Other moves of the same turn may also lie between the two
 // networks, so long as no toll was set twice.
 pub fn news(company: Company, move: Move, before: Network, after: Network) -> Text {
@@ -123,13 +160,17 @@ pub fn news(company: Company, move: Move, before: Network, after: Network) -> Te
     :line(course, toll) =>
       "builds {after.line_name(before.lines.size)}, {landmarks(before, course)}, "
         + "at a toll of {toll}.\n  It costs {estimate(before, company, course)}"
-    :wharf(site) => "builds a wharf at {land.site_name(site)} for {pounds(network.wharf_cost)}"
+    :wharf(site) => "builds a wharf at {site_name(site)} for {pounds(network.wharf_cost)}"
     :toll(id, toll) =>
       "sets the toll on {before.line_name(id)} to {toll} (it was {before.lines[id].toll})"
   }
 
   "{company.title} {deed}.\n"
 }
+
+pub fn no_news(company: Company) -> Text { "{company.title} changes nothing.\n" }
+
+pub fn cash_left(duel: Game) -> Text { "That leaves {pounds(duel.cash(duel.mover()))}.\n" }
 
 pub fn toll_advice(company: Company, advised: Advice) -> Text {
   var rows: List<List<Text>> = [["Up to", "Canal", "Road", "Then loses"]]
@@ -189,4 +230,36 @@ pub fn standings(duel: Game) -> Text {
 pub fn final_result(duel: Game) -> Text {
   winner = duel.richer() else return "The duel is a draw.\n"
   "The {winner.title} company wins by {pounds(duel.cash(winner) - duel.cash(winner.rival()))}.\n"
+}
+
+pub fn explain_impasse(countryside: Land, impasse: Impasse) -> Text {
+  match impasse {
+    :no_course => "No free course runs through those places without touching itself."
+    :cut_off(from, to) =>
+      "The surveyor reached {countryside.place_name(from)}, and found no way on to "
+        + "{countryside.place_name(to)}. Try naming more places."
+    :shut(site) => "Every mile into {countryside.place_name(site)} already has a line."
+  }
+}
+
+pub fn explain_refusal(refusal: Refusal) -> Text {
+  match refusal {
+    :already_built => "You can build one line a turn. Type undo to choose another."
+    :not_your_line => "That line is your rival's."
+    :too_poor(cost, cash) => "That costs {pounds(cost)}, and you have {pounds(cash)}."
+    :above_quote(cost, quoted) =>
+      "That line was priced at {pounds(quoted)}, and would now cost {pounds(cost)}. "
+        + "Price it again first."
+  }
+}
+
+pub fn explain_obstacle(obstacle: Obstacle) -> Text {
+  match obstacle {
+    :too_short => "A line has to be at least a mile long."
+    :not_neighbors(a, b) => "{site_name(a)} and {site_name(b)} aren't a mile apart."
+    :revisits(site) => "A line can't pass {site_name(site)} twice."
+    :mile_taken(a, b) => "There's already a line between {site_name(a)} and {site_name(b)}."
+    :no_bridge(site) => "A wharf needs a bridge, and there's none at {site_name(site)}."
+    :has_wharf(site) => "There's already a wharf at {site_name(site)}."
+  }
 }

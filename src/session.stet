@@ -1,4 +1,5 @@
-// The conversation: takes each line that's typed, and returns the lines to print.
+// The conversation: takes each line that's typed, runs the turns, and returns the lines to print.
+// Their wording is in reports.stet.
 import ./advice
 import ./appraisal
 import ./commands { Command, Mistake, Page }
@@ -6,16 +7,14 @@ import ./company { Company }
 import ./computer
 import ./game { Game, Move, Refusal }
 import ./help
-import ./land { Land, Site, site_name }
+import ./land { Site }
 import ./map
 import ./network { LineId, Obstacle, Toll }
-import ./reports { pounds }
+import ./reports
 import ./survey { Impasse }
 
 // A course, and what it would have cost when survey or appraise printed it.
 data Quote { course: List<Site>, price: Int }
-
-data PriceRise { quoted: Int, cost: Int }
 
 pub type Session {
   duel: Game,
@@ -55,11 +54,6 @@ spec fn has_no_persons_turn(people: [Company], first: Int, end: Int) -> Bool {
   }
 }
 
-table Snag    | message: Str {
-  no_accounts | "That round hasn't been played."
-  no_lines    | "You have no lines yet."
-}
-
 pub fn Session.new(take duel: Game, people: [Company]) -> Session {
   claim identical(result.duel, duel), identical(result.turn_start, duel), result.people == people
   claim result.last_priced.is_empty()
@@ -69,9 +63,7 @@ pub fn Session.new(take duel: Game, people: [Company]) -> Session {
 
 pub fn Session.is_finished(self) -> Bool { @has_quit or @duel.is_over() }
 
-pub fn Session.start(edit self) -> Text {
-  "Type help for the commands, and rules for the rules.\n\n" + reports.trades(@duel) + @begin_turn()
-}
+pub fn Session.start(edit self) -> Text { reports.welcome(@duel) + @begin_turn() }
 
 // A command that's refused changes nothing.
 pub fn Session.answer(edit self, typed: Str) -> Text {
@@ -81,11 +73,9 @@ pub fn Session.answer(edit self, typed: Str) -> Text {
   @obey(commands.parse(@duel.network, typed)) catch e {
     reason: Text = match e {
       Mistake(mistake) => mistake.message
-      Snag(snag) => snag.message
-      Impasse(impasse) => explain_impasse(@duel.network.land, impasse)
-      Refusal(refusal) => explain_refusal(refusal)
-      Obstacle(obstacle) => explain_obstacle(obstacle)
-      PriceRise(rise) => explain_price_rise(rise)
+      Impasse(impasse) => reports.explain_impasse(@duel.network.land, impasse)
+      Refusal(refusal) => reports.explain_refusal(refusal)
+      Obstacle(obstacle) => reports.explain_obstacle(obstacle)
     }
 
     "{reason}\n"
@@ -159,12 +149,12 @@ fn Session.obey(edit self, command: Command) -> Text {
     :show(page) => @show(page)
     :accounts(round) => @accounts(round else @duel.accounts.size)
     :survey(places) => @quote(@course_through(places))
-    :build(places, toll) => @play(:line(@course_through(places), toll)) + @cash_left()
+    :build(places, toll) => @play(:line(@course_through(places), toll)) + reports.cash_left(@duel)
     :build_priced(toll) => {
       quoted = @last_priced.get(@duel.mover()) else fail Mistake.too_few_places
-      @build_quoted(quoted, toll else fail Mistake.bad_toll) + @cash_left()
+      @build_quoted(quoted, toll else fail Mistake.bad_toll) + reports.cash_left(@duel)
     }
-    :wharf(site) => @play(:wharf(site)) + @cash_left()
+    :wharf(site) => @play(:wharf(site)) + reports.cash_left(@duel)
     :toll(id, toll) => @play(:toll(id, toll))
     :toll_all(toll) => @own_lines().map(id => @play(:toll(id, toll))).join("")
     :advise(lines) => @advise(lines)
@@ -174,16 +164,16 @@ fn Session.obey(edit self, command: Command) -> Text {
       appraised = appraisal.of_line(@duel, course)
       @quote(course) + reports.valuation(appraised)
     }
-    :appraise_wharf(site) => "It would cost {pounds(network.wharf_cost)}.\n"
-      + reports.valuation(appraisal.of_wharf(@duel, site))
+    :appraise_wharf(site) =>
+      reports.wharf_quote() + reports.valuation(appraisal.of_wharf(@duel, site))
     :undo => {
       @duel = @turn_start
-      "Your turn starts again.\n"
+      reports.undone
     }
     :done => @end_turn() + @begin_turn()
     :quit => {
       @has_quit = true
-      "The duel is left unfinished.\n"
+      reports.left_unfinished
     }
   }
 }
@@ -193,8 +183,7 @@ fn Session.show(self, page: Page) -> Text {
     :map => map.draw(@duel.network)
     :cargo => reports.trades(@duel)
     :lines => reports.lines(@duel.network)
-    :forecast =>
-      "If nothing else changes this round:\n" + reports.accounts(@duel.network, @duel.forecast())
+    :forecast => reports.forecast(@duel)
     :cash => reports.standings(@duel)
     :rules => help.rules()
     :help => help.command_list()
@@ -202,13 +191,13 @@ fn Session.show(self, page: Page) -> Text {
 }
 
 fn Session.accounts(self, round: Int) -> Text {
-  if round < 1 or round > @printed_accounts.size { fail Snag.no_accounts }
+  if round < 1 or round > @printed_accounts.size { fail Mistake.no_accounts }
   @printed_accounts[round - 1]
 }
 
 fn Session.own_lines(self) -> List<LineId> {
   own = @duel.network.lines_of(@duel.mover())
-  if own.is_empty() { fail Snag.no_lines }
+  if own.is_empty() { fail Mistake.no_lines }
   own
 }
 
@@ -226,8 +215,7 @@ fn Session.quote(edit self, course: [Site]) -> Text {
   builder = @duel.mover()
   price = @duel.network.works_for(builder, course).cost(builder)
   @last_priced[builder] = Quote { course, price }
-  "{course.map(site => site_name(site)).join(" ")}\n"
-    + "It would cost {reports.estimate(@duel.network, builder, course)}.\n"
+  reports.line_quote(@duel.network, builder, course)
 }
 
 fn Session.build_quoted(edit self, quoted: Quote, toll: Toll) -> Text {
@@ -236,13 +224,11 @@ fn Session.build_quoted(edit self, quoted: Quote, toll: Toll) -> Text {
   // Pricing it again wouldn't help with a second line or a taken mile, so `play` reports those.
   if not @duel.has_built_line and @duel.network.obstacle_to_line(quoted.course) is none {
     cost = @duel.cost_of(move)
-    if cost > quoted.price { fail PriceRise { quoted: quoted.price, cost } }
+    if cost > quoted.price { fail Refusal.above_quote(cost, quoted.price) }
   }
 
   @play(move)
 }
-
-fn Session.cash_left(self) -> Text { "That leaves {pounds(@duel.cash(@duel.mover()))}.\n" }
 
 // Makes a person's move, and returns the news of it.
 fn Session.play(edit self, move: Move) -> Text {
@@ -258,7 +244,7 @@ fn Session.end_turn(edit self) -> Text {
   @duel.end_turn()
   @turn_start = @duel
   shipments = @duel.accounts.get(round - 1) else return ""
-  page = "Accounts for round {round}\n" + reports.accounts(@duel.network, shipments)
+  page = reports.accounts_for_round(round, @duel.network, shipments)
   @printed_accounts.push(page)
   "\n{page}\n{reports.standings(@duel)}"
 }
@@ -271,8 +257,8 @@ fn Session.begin_turn(edit self) -> Text {
 
   var news = ""
   while not @duel.is_over() {
-    news += @turn_heading()
-    if @people.has(@duel.mover()) { return news + @briefing() }
+    news += reports.turn_heading(@duel)
+    if @people.has(@duel.mover()) { return news + reports.briefing(@duel) }
 
     news += @computer_turn() + @end_turn()
   }
@@ -285,53 +271,8 @@ fn Session.computer_turn(edit self) -> Text {
   claim if not (old @duel).is_leaders_turn { computer.no_toll_betters(@duel, @duel.forecast()) }
 
   moves = computer.plan_turn(@duel)
-  if moves.is_empty() { return "{@duel.mover().title} changes nothing.\n" }
+  if moves.is_empty() { return reports.no_news(@duel.mover()) }
   before = @duel.network
   @duel = computer.after_moves(@duel, moves)
   moves.map(move => reports.news(@duel.mover(), move, before, @duel.network)).join("")
-}
-
-fn Session.briefing(self) -> Text {
-  company = @duel.mover()
-  "{@show(:map)}\n{@show(:lines)}\n"
-    + "{company.title} has {pounds(@duel.cash(company))}. Build, set your tolls, and type done.\n"
-}
-
-fn Session.turn_heading(self) -> Text {
-  role = if @duel.is_leaders_turn { "leads" } else { "has the last word" }
-  "\n== Round {@duel.round()} of {game.rounds}: {@duel.mover().title} {role} ==\n"
-}
-
-fn explain_impasse(countryside: Land, impasse: Impasse) -> Text {
-  match impasse {
-    :no_course => "No free course runs through those places without touching itself."
-    :cut_off(from, to) =>
-      "The surveyor reached {countryside.place_name(from)}, and found no way on to "
-        + "{countryside.place_name(to)}. Try naming more places."
-    :shut(site) => "Every mile into {countryside.place_name(site)} already has a line."
-  }
-}
-
-fn explain_refusal(refusal: Refusal) -> Text {
-  match refusal {
-    :already_built => "You can build one line a turn. Type undo to choose another."
-    :not_your_line => "That line is your rival's."
-    :too_poor(cost, cash) => "That costs {pounds(cost)}, and you have {pounds(cash)}."
-  }
-}
-
-fn explain_price_rise(rise: PriceRise) -> Text {
-  "That line was priced at {pounds(rise.quoted)}, and would now cost {pounds(rise.cost)}. "
-    + "Price it again first."
-}
-
-fn explain_obstacle(obstacle: Obstacle) -> Text {
-  match obstacle {
-    :too_short => "A line has to be at least a mile long."
-    :not_neighbors(a, b) => "{site_name(a)} and {site_name(b)} aren't a mile apart."
-    :revisits(site) => "A line can't pass {site_name(site)} twice."
-    :mile_taken(a, b) => "There's already a line between {site_name(a)} and {site_name(b)}."
-    :no_bridge(site) => "A wharf needs a bridge, and there's none at {site_name(site)}."
-    :has_wharf(site) => "There's already a wharf at {site_name(site)}."
-  }
 }

@@ -1,7 +1,9 @@
 import random
 import ./fixtures { plain }
 import ./freight { Trade }
+import ./land { site_name }
 import ./positions
+import ./reports { pounds }
 
 fn coal_session(people: [Company] = Company.all) -> Session {
   Session(Game(plain(), [Trade { from: :ashby, to: :burslem, tons: 5, worth: 50 }]), people)
