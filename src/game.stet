@@ -196,6 +196,19 @@ spec fn is_made(move: Move, owner: Company, before: Network, after: Network) -> 
   }
 }
 
+// The mover has one more line, on this course and at this toll, and has paid its published price.
+pub spec fn is_built_and_paid_for(
+  before: Game,
+  course: List<Site>,
+  toll: Toll,
+  after: Game,
+) -> Bool {
+  owner = before.mover()
+  after.network.lines == before.network.lines + [Line { owner, course, toll }]
+    and after.exact_cash(owner)
+      == before.exact_cash(owner) - before.network.price_of_line(owner, course)
+}
+
 // Makes a move for the company whose turn it is. People and the computer both play through this.
 pub fn Game.play(edit self, move: Move) {
   require not @is_over()
@@ -220,25 +233,31 @@ pub fn Game.play(edit self, move: Move) {
   }
 
   company = @mover()
-  var changed = copy @network
-  match move {
-    :line(course, toll) => {
-      if @has_built_line { fail Refusal.already_built }
-      changed.add_line(Line { owner: company, course, toll })
-    }
-    :wharf(site) => changed.add_wharf(site)
-    :toll(id, toll) => {
-      if changed.lines.get(id)?.owner != company { fail Refusal.not_your_line }
-      changed.set_toll(id, toll)
-    }
-  }
-
+  changed = @network_after(move)
   cost = @cost_of(move)
   cash = @cash(company)
   if cost > cash { fail Refusal.too_poor(cost, cash) }
   @network = changed
   if cost != 0 { @outlays.push(Outlay { company, cost }) }
   if move is :line(_, _) { @has_built_line = true }
+}
+
+// The network that the move would leave. It fails if anything but the cost forbids the move.
+pub fn Game.network_after(self, move: Move) -> Network {
+  var changed = copy @network
+  match move {
+    :line(course, toll) => {
+      if @has_built_line { fail Refusal.already_built }
+      changed.add_line(Line { owner: @mover(), course, toll })
+    }
+    :wharf(site) => changed.add_wharf(site)
+    :toll(id, toll) => {
+      if changed.lines.get(id)?.owner != @mover() { fail Refusal.not_your_line }
+      changed.set_toll(id, toll)
+    }
+  }
+
+  changed
 }
 
 // What this round's cargo would do at the tolls that are posted now.

@@ -10,11 +10,9 @@ import ./help
 import ./land { Site }
 import ./map
 import ./network { LineId, Obstacle, Toll }
+import ./quotes { Quotes }
 import ./reports
 import ./survey { Impasse }
-
-// A course, and what it would have cost when survey or appraise printed it.
-data Quote { course: List<Site>, price: Int }
 
 pub type Session {
   duel: Game,
@@ -22,8 +20,7 @@ pub type Session {
   turn_start: Game,
   // Kept as text, since the margin that a shipment was lost by depends on that round's tolls.
   printed_accounts: List<Text> = [],
-  // What survey or appraise last quoted each company. Undo leaves it alone.
-  last_priced: Map<Company, Quote> = Map(),
+  quotes: Quotes = Quotes {},  // Undo leaves these alone.
   has_quit: Bool = false,
 }
   // Undo never goes back into an earlier turn.
@@ -37,10 +34,10 @@ pub type Session {
       )
   }
   claim every method { @people == old @people }
-  // Nothing that a company does changes its rival's last priced line.
+  // Nothing that a company does changes its rival's quote.
   claim every method {
-    @last_priced.get((old @duel).mover().rival())
-      == (old @last_priced).get((old @duel).mover().rival())
+    @quotes.last.get((old @duel).mover().rival())
+      == (old @quotes).last.get((old @duel).mover().rival())
   }
 
 spec fn turns_ended(duel: Game) -> Int {
@@ -56,7 +53,7 @@ spec fn has_no_persons_turn(people: [Company], first: Int, end: Int) -> Bool {
 
 pub fn Session.new(take duel: Game, people: [Company]) -> Session {
   claim identical(result.duel, duel), identical(result.turn_start, duel), result.people == people
-  claim result.last_priced.is_empty()
+  claim result.quotes.last.is_empty()
 
   Session { duel, people, turn_start: duel }
 }
@@ -92,7 +89,7 @@ fn Session.obey(edit self, command: Command) -> Text {
   claim if command is :show(_) | :accounts(_) | :survey(_) | :quit { identical(@duel, old @duel) }
   claim if command is :advise(_) | :advise_all | :appraise_wharf(_) { identical(self, old self) }
   claim if command is :survey(_) | :appraise_line(_) {
-    identical(self, Session { ..old self, last_priced: @last_priced })
+    identical(self, Session { ..old self, quotes: @quotes })
   }
 
   // After `done`, play stops at the next turn that's a person's, or at the end of the duel.
@@ -101,59 +98,36 @@ fn Session.obey(edit self, command: Command) -> Text {
 
   // `build` builds the surveyor's course for the mover, and charges that course's price.
   claim if command is :build(places, toll) and succeeds {
-    (before, owner) = (old @duel, (old @duel).mover())
-    if survey.course_through(before.network, owner, places) returns course {
-      @duel.network.lines == before.network.lines + [network.Line { owner, course, toll }]
-        and @duel.exact_cash(owner)
-          == before.exact_cash(owner) - before.network.price_of_line(owner, course)
+    if survey.course_through((old @duel).network, (old @duel).mover(), places) returns course {
+      game.is_built_and_paid_for(old @duel, course, toll, @duel)
     }
   }
 
-  // A survey or an appraisal remembers the surveyor's course for the mover, and its price. Nothing
-  // else changes what's remembered, and nor does one that's refused.
+  // Only a survey or an appraisal that isn't refused gives a quote, for the surveyor's course.
   claim if command is :survey(places) | :appraise_line(places) and succeeds {
     survey.course_through((old @duel).network, (old @duel).mover(), places) returns course
-      and @last_priced.get((old @duel).mover()) is some(quoted)
-      and quoted.course == course
-      and quoted.price == (old @duel).network.price_of_line((old @duel).mover(), course)
+      and @quotes.have_priced(old @duel, course)
   } else {
-    identical(@last_priced, old @last_priced)
+    identical(@quotes, old @quotes)
   }
 
-  // With no places, `build` builds the mover's last priced course whenever the rules allow it and
-  // it's no dearer, and otherwise changes nothing. What the rival has priced has no part in this.
-  claim if command is :build_priced(asked) {
-    (before, owner) = (old @duel, (old @duel).mover())
-    if (old @last_priced).get(owner) is some(Quote { course, price })
-        and asked is some(toll)
-        and before.allows(:line(course, toll))
-        and before.network.price_of_line(owner, course) <= price {
-      succeeds
-        and @duel.network.lines == before.network.lines + [network.Line { owner, course, toll }]
-        and @duel.has_built_line
-        and @duel.exact_cash(owner)
-          == before.exact_cash(owner) - before.network.price_of_line(owner, course)
+  // With no places, `build` builds the quoted course whenever it may, and never for more.
+  claim if command is :build_priced(toll) {
+    if (old @quotes).allow_building(old @duel, toll) {
+      succeeds and (old @quotes).are_built(old @duel, toll, @duel)
     } else {
       fails and identical(self, old self)
     }
   }
 
-  // Whatever has happened since, it never costs the company more than it was quoted.
-  claim if command is :build_priced(_) and succeeds {
-    owner = (old @duel).mover()
-    (old @last_priced).get(owner) is some(quoted)
-      and (old @duel).exact_cash(owner) - @duel.exact_cash(owner) <= quoted.price
-  }
+  claim if command is :build_priced(_) and succeeds { (old @quotes).are_honored(old @duel, @duel) }
 
   match command {
     :show(page) => @show(page)
     :accounts(round) => @accounts(round else @duel.accounts.size)
     :survey(places) => @quote(@course_through(places))
     :build(places, toll) => @play(:line(@course_through(places), toll)) + reports.cash_left(@duel)
-    :build_priced(toll) => {
-      quoted = @last_priced.get(@duel.mover()) else fail Mistake.too_few_places
-      @build_quoted(quoted, toll else fail Mistake.bad_toll) + reports.cash_left(@duel)
-    }
+    :build_priced(toll) => @play(@quotes.move_to_build(@duel, toll)) + reports.cash_left(@duel)
     :wharf(site) => @play(:wharf(site)) + reports.cash_left(@duel)
     :toll(id, toll) => @play(:toll(id, toll))
     :toll_all(toll) => @own_lines().map(id => @play(:toll(id, toll))).join("")
@@ -212,22 +186,8 @@ fn Session.course_through(self, places: [Site]) -> List<Site> {
 
 // Describes a course and its price, and remembers both for a `build` with no places.
 fn Session.quote(edit self, course: [Site]) -> Text {
-  builder = @duel.mover()
-  price = @duel.network.works_for(builder, course).cost(builder)
-  @last_priced[builder] = Quote { course, price }
-  reports.line_quote(@duel.network, builder, course)
-}
-
-fn Session.build_quoted(edit self, quoted: Quote, toll: Toll) -> Text {
-  move = Move.line(quoted.course, toll)
-
-  // Pricing it again wouldn't help with a second line or a taken mile, so `play` reports those.
-  if not @duel.has_built_line and @duel.network.obstacle_to_line(quoted.course) is none {
-    cost = @duel.cost_of(move)
-    if cost > quoted.price { fail Refusal.above_quote(cost, quoted.price) }
-  }
-
-  @play(move)
+  @quotes.remember(@duel, course)
+  reports.line_quote(@duel.network, @duel.mover(), course)
 }
 
 // Makes a person's move, and returns the news of it.

@@ -3,6 +3,7 @@ import ./fixtures { plain }
 import ./freight { Trade }
 import ./land { site_name }
 import ./positions
+import ./quotes { Quote }
 import ./reports { pounds }
 
 fn coal_session(people: [Company] = Company.all) -> Session {
@@ -237,7 +238,7 @@ fn printed_quote(reply: Str) -> Quote? {
 fn Session.ask(edit self, typed: Str) -> List<Text> {
   var expected = copy self
   reply = @answer(typed)
-  if printed_quote(reply) is some(quoted) { expected.last_priced[@duel.mover()] = quoted }
+  if printed_quote(reply) is some(quoted) { expected.quotes.last[@duel.mover()] = quoted }
   expect self == expected
   reply.lines().map(line => Text(line))
 }
