@@ -1,10 +1,11 @@
 // The quote's rule. `survey` and `appraise` quote a company a course and its price. A `build` with
 // no places builds that course for no more than that price, or else builds nothing.
-import ./commands { Mistake }
+import ./commands { Command, Mistake }
 import ./company { Company }
 import ./game { Game, Move, Refusal }
 import ./land { Site }
 import ./network { Toll }
+import ./survey
 
 // A course, and what it would have cost when it was printed.
 pub data Quote { course: List<Site>, price: Int }
@@ -32,28 +33,42 @@ pub fn Quotes.move_to_build(self, duel: Game, toll: Toll?) -> Move {
 
 // The rest of this file states the rule apart from the code. `Session.obey` is proved to keep it.
 
-// The mover's quote is for this course, at its price as things stand.
-pub spec fn Quotes.have_priced(self, duel: Game, course: [Site]) -> Bool {
-  @last.get(duel.mover()) is some(quoted)
-    and quoted.course == course
-    and quoted.price == duel.network.price_of_line(duel.mover(), course)
+// A survey or a line's appraisal that goes ahead quotes the mover the surveyor's course, at its
+// price as things stand. No other command changes a quote.
+pub spec fn are_given_by(
+  command: Command,
+  went_ahead: Bool,
+  duel: Game,
+  before: Quotes,
+  after: Quotes,
+) -> Bool {
+  if command is :survey(places) | :appraise_line(places) and went_ahead {
+    survey.course_through(duel.network, duel.mover(), places) returns course
+      and after.last.get(duel.mover()) is some(quoted)
+      and quoted.course == course
+      and quoted.price == duel.network.price_of_line(duel.mover(), course)
+  } else {
+    identical(after, before)
+  }
 }
 
-// The mover has a quote, the rules allow its course at this toll, and it has become no dearer.
-// What the rival has priced has no part in this.
-pub spec fn Quotes.allow_building(self, duel: Game, asked: Toll?) -> Bool {
-  @last.get(duel.mover()) is some(Quote { course, price })
-    and asked is some(toll)
-    and duel.allows(:line(course, toll))
-    and duel.network.price_of_line(duel.mover(), course) <= price
-}
-
-// The mover's quoted course has been built at this toll, as the turn's one line.
-pub spec fn Quotes.are_built(self, before: Game, asked: Toll?, after: Game) -> Bool {
-  @last.get(before.mover()) is some(quoted)
-    and asked is some(toll)
-    and game.is_built_and_paid_for(before, quoted.course, toll, after)
-    and after.has_built_line
+// A `build` with no places builds the mover's quoted course exactly when the rules allow it and
+// it's no dearer. What the rival has priced has no part in this.
+pub spec fn Quotes.govern_building(
+  self,
+  before: Game,
+  asked: Toll?,
+  went_ahead: Bool,
+  after: Game,
+) -> Bool {
+  if @last.get(before.mover()) is some(Quote { course, price })
+      and asked is some(toll)
+      and before.allows(:line(course, toll))
+      and before.network.price_of_line(before.mover(), course) <= price {
+    went_ahead and game.is_built_and_paid_for(before, course, toll, after) and after.has_built_line
+  } else {
+    not went_ahead
+  }
 }
 
 // Whatever has happened since the quote, the mover has paid no more than that.

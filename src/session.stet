@@ -14,6 +14,8 @@ import ./quotes { Quotes }
 import ./reports
 import ./survey { Impasse }
 
+part session_rules
+
 pub type Session {
   duel: Game,
   people: List<Company>,  // The computer runs any other company.
@@ -39,17 +41,6 @@ pub type Session {
     @quotes.last.get((old @duel).mover().rival())
       == (old @quotes).last.get((old @duel).mover().rival())
   }
-
-spec fn turns_ended(duel: Game) -> Int {
-  2 * duel.accounts.size + if duel.is_leaders_turn { 0 } else { 1 }
-}
-
-// The turns go canal, road, road, canal, and so on. The first is turn 0.
-spec fn has_no_persons_turn(people: [Company], first: Int, end: Int) -> Bool {
-  every turn in first..end {
-    not people.has(if turn % 4 is 0 | 3 { :canal } else { :road })
-  }
-}
 
 pub fn Session.new(take duel: Game, people: [Company]) -> Session {
   claim identical(result.duel, duel), identical(result.turn_start, duel), result.people == people
@@ -80,44 +71,15 @@ pub fn Session.answer(edit self, typed: Str) -> Text {
 }
 
 fn Session.obey(edit self, command: Command) -> Text {
-  // Undo restores the game as it was when the turn began, and only `done` moves that point.
-  claim if command is :undo { identical(@duel, old @turn_start) }
-  claim identical(@turn_start, if command is :done { @duel } else { old @turn_start })
+  claim keeps_the_turns(old self, command, self)
+  claim looking_changes_nothing(old self, command, self)
+  claim if succeeds { builds_what_is_surveyed(old @duel, command, @duel) }
 
-  // Only `done` ends a turn, and looking at the game never changes it.
-  claim (turns_ended(@duel) > turns_ended(old @duel)) == (command is :done)
-  claim if command is :show(_) | :accounts(_) | :survey(_) | :quit { identical(@duel, old @duel) }
-  claim if command is :advise(_) | :advise_all | :appraise_wharf(_) { identical(self, old self) }
-  claim if command is :survey(_) | :appraise_line(_) {
-    identical(self, Session { ..old self, quotes: @quotes })
-  }
-
-  // After `done`, play stops at the next turn that's a person's, or at the end of the duel.
-  claim if command is :done { @duel.is_over() or @people.has(@duel.mover()) }
-  claim has_no_persons_turn(old @people, turns_ended(old @duel) + 1, turns_ended(@duel))
-
-  // `build` builds the surveyor's course for the mover, and charges that course's price.
-  claim if command is :build(places, toll) and succeeds {
-    if survey.course_through((old @duel).network, (old @duel).mover(), places) returns course {
-      game.is_built_and_paid_for(old @duel, course, toll, @duel)
-    }
-  }
-
-  // Only a survey or an appraisal that isn't refused gives a quote, for the surveyor's course.
-  claim if command is :survey(places) | :appraise_line(places) and succeeds {
-    survey.course_through((old @duel).network, (old @duel).mover(), places) returns course
-      and @quotes.have_priced(old @duel, course)
-  } else {
-    identical(@quotes, old @quotes)
-  }
-
-  // With no places, `build` builds the quoted course whenever it may, and never for more.
+  // The quote's rule, which quotes.stet states in full.
+  claim quotes.are_given_by(command, succeeds, old @duel, old @quotes, @quotes)
   claim if command is :build_priced(toll) {
-    if (old @quotes).allow_building(old @duel, toll) {
-      succeeds and (old @quotes).are_built(old @duel, toll, @duel)
-    } else {
-      fails and identical(self, old self)
-    }
+    (old @quotes).govern_building(old @duel, toll, succeeds, @duel)
+      and (succeeds or identical(self, old self))
   }
 
   claim if command is :build_priced(_) and succeeds { (old @quotes).are_honored(old @duel, @duel) }
