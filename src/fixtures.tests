@@ -1,11 +1,14 @@
 // A small world that the tests share.
 import ./company { Company }
-import ./land { Land, Site, parse_site, site_count }
+import ./land { Land, Site, parse_site, site_count, site_name }
 import ./network { Line, Network, Toll }
 
 pub fn at(name: Str) -> Site { parse_site(name) else panic("no such site") }
 
 pub fn sites(names: Str) -> List<Site> { names.words().map(name => at(name)) }
+
+// A course as it's typed or printed, such as "b2 c2 d2".
+pub fn names_of(course: [Site]) -> Text { course.map(site => site_name(site)).join(" ") }
 
 // Level ground, with Ashby at b2, Burslem at d2, Cromford at f2 and Dudley at h2. Elland, Frome,
 // Goole and Hythe are two miles south of those.

@@ -1,17 +1,47 @@
 import random
-import ./fixtures { plain }
+import ./fixtures { names_of, plain }
 import ./freight { Trade }
 import ./land { site_name }
 import ./positions
 import ./quotes { Quote }
 import ./reports { pounds }
 
+const bad_toll = "A toll is a whole number of pounds, from 0 to 999."
+const no_course = "No free course runs through those places without touching itself."
+const if_nothing_changes = "That holds only if no toll changes and nothing else is built."
+
 fn coal_session(people: [Company] = Company.all) -> Session {
   Session(Game(plain(), [Trade { from: :ashby, to: :burslem, tons: 5, worth: 50 }]), people)
 }
 
+// A seed's game between two people, after they have typed the script.
+fn two_people(seed: u64, script: Str) -> Session {
+  var sitting = Session(game.generate(seed), Company.all)
+  _ = sitting.answer_all(script)
+  sitting
+}
+
+// A script has semicolons between its commands.
 fn Session.answer_all(edit self, script: Str) -> Text {
   script.split(';').map(typed => @answer(typed)).join("")
+}
+
+// Asks a question, which has to leave the whole session as it was, except that a quote that it
+// prints is remembered.
+fn Session.ask(edit self, typed: Str) -> List<Text> {
+  var expected = copy self
+  reply = @answer(typed)
+  if printed_quote(reply) is some(quoted) { expected.quotes.last[@duel.mover()] = quoted }
+  expect self == expected
+  reply.lines().map(line => Text(line))
+}
+
+// The course and the price that a reply to survey or appraise begins with, if it has them.
+fn printed_quote(reply: Str) -> Quote? {
+  [course, estimate, ..] = reply.lines() else return none
+  (amount, _) = (try estimate.strip_prefix("It would cost £")).cut(' ')
+  price = amount.replace(",", "").to_int() else panic("an estimate has a price")
+  Quote { course: fixtures.sites(course), price }
 }
 
 test "two owners share a shipment through a new wharf" {
@@ -56,8 +86,7 @@ test "the computer answers any position that people built, and hands the turn ba
 }
 
 test "the forecast is what the accounts then show, in every round" {
-  var sitting = Session(game.generate(1), Company.all)
-  _ = sitting.answer_all("build Goole Elland Hythe at 4; done; build Burslem Cromford at 4")
+  var sitting = two_people(1, "build Goole Elland Hythe at 4; done; build Burslem Cromford at 4")
   for round in 1..=game.rounds {
     forecast = sitting.answer("forecast")
     _ = sitting.answer("done")
@@ -83,14 +112,13 @@ test "a course is surveyed and priced for the company whose turn it is" {
 }
 
 test "the surveyor doesn't deny that a course exists when it has only shut itself in" {
-  var sitting = Session(game.generate(1), Company.all)
+  var sitting = two_people(1, "")
   expect sitting.answer("survey D f8 F A G").contains("It would cost")
   expect sitting.answer("survey D F A G")
     == "The surveyor reached Ashby, and found no way on to Goole. Try naming more places.\n"
   expect sitting.answer("survey G A F D")
     == "The surveyor reached Frome, and found no way on to Dudley. Try naming more places.\n"
-  expect sitting.answer("survey A B A")
-    == "No free course runs through those places without touching itself.\n"
+  expect sitting.answer("survey A B A") == "{no_course}\n"
 }
 
 const burslem_is_shut = "Every mile into Burslem already has a line."
@@ -105,9 +133,8 @@ test "a town that's shut is given as the reason, to either company and for any c
     expect sitting.ask(typed) == [burslem_is_shut]
   }
 
-  expect sitting.ask("build A B at 1000") == ["A toll is a whole number of pounds, from 0 to 999."]
-  expect sitting.ask("survey A C A")
-    == ["No free course runs through those places without touching itself."]
+  expect sitting.ask("build A B at 1000") == [bad_toll]
+  expect sitting.ask("survey A C A") == [no_course]
 }
 
 test "the first shut place that's typed is named, and one free mile isn't shut" {
@@ -120,7 +147,7 @@ test "the first shut place that's typed is named, and one free mile isn't shut" 
 }
 
 test "the cheaper end's course is taken, and runs from the first place named" {
-  var sitting = Session(game.generate(5), Company.all)
+  var sitting = two_people(5, "")
   expect sitting.answer("survey H G B")
     == "k6 k7 k8 j8 j7 j6 i6 h6 g6 f6\nIt would cost £3,300 for 9 miles, 3 locks.\n"
   expect sitting.answer("survey B G H")
@@ -135,7 +162,7 @@ test "the cheaper end's course is taken, and runs from the first place named" {
 }
 
 test "at the same price, the course from the first place named is taken" {
-  var sitting = Session(game.generate(1), Company.all)
+  var sitting = two_people(1, "")
   expect sitting.answer("survey C G F")
     == "f4 g4 h4 i4 j4 j5 k5 k4 k3 l3 l2\nIt would cost £2,000 for 10 miles.\n"
   expect sitting.answer("survey F G C")
@@ -143,7 +170,7 @@ test "at the same price, the course from the first place named is taken" {
 }
 
 test "a course that's only found from the far end is taken" {
-  var sitting = Session(game.generate(1), Company.all)
+  var sitting = two_people(1, "")
   expect sitting.answer("survey A E B D")
     == "c6 c7 c8 d8 d9 e9 f9 f8 g8 h8 i8 j8 k8 k7 l7 l6 m6 n6 n5 n4 m4 l4 k4 j4 i4 h4 h3 h2 g2 g1 "
       + "f1 e1 d1 c1 b1 b2 c2 d2 e2 e3 e4 e5 e6 e7 e8\nIt would cost £11,800 for 44 miles, 6 locks.\n"
@@ -151,7 +178,7 @@ test "a course that's only found from the far end is taken" {
 }
 
 test "a company that can only afford the far end's course builds it" {
-  var sitting = Session(game.generate(1), Company.all)
+  var sitting = two_people(1, "")
   expect sitting.answer("build A G B at 7")
     == "Canal builds C1, Ashby - Goole - Burslem, at a toll of 7.\n"
       + "  It costs £6,000 for 25 miles, 2 locks.\nThat leaves £0.\n"
@@ -159,8 +186,7 @@ test "a company that can only afford the far end's course builds it" {
 }
 
 test "the two courses are compared at the builder's own prices, bridges and all" {
-  var sitting = Session(game.generate(5), Company.all)
-  _ = sitting.answer_all("build C B H at 9; done")
+  var sitting = two_people(5, "build C B H at 9; done")
   expect sitting.answer("survey C B A")
     == "b6 b7 b8 c8 d8 e8 f8 f7 f6 f5 f4 f3 e3 d3 d2\nIt would cost £3,600 for 14 miles, 1 cutting.\n"
   estimate = "£4,250 for 13 miles, 6 cuttings, 1 bridge"
@@ -178,7 +204,7 @@ test "build builds the course that survey shows, at the price shown" (seed: u64)
   cash = duel.cash(duel.mover())
   for _ in 0..5 {
     var sitting = Session(duel, Company.all)
-    places = positions.draw_places(duel.network, edit rng).map(site => site_name(site)).join(" ")
+    places = names_of(positions.draw_places(duel.network, edit rng))
     shown = sitting.answer("survey {places}")
     reply = sitting.answer("build {places}")
     Quote { course, price } = printed_quote(shown) else {
@@ -208,45 +234,19 @@ test "a course that exists is never denied, and naming all its sites gets just t
     course.push(rng.choice(onward) else break)
   }
 
-  names = course.map(site => site_name(site))
-  if names.size < 2 { return }
-  expect sitting.answer("survey {names.join(" ")}").lines()[0] == names.join(" ")
+  if course.size < 2 { return }
+  expect sitting.answer("survey {names_of(course)}").lines()[0] == names_of(course)
   for gap in 2..10 {
-    some_names = names.chunks(gap).map(stretch => stretch[0])
-    reply = sitting.answer("survey {some_names.join(" ")}")
+    reply = sitting.answer("survey {names_of(course.chunks(gap).map(stretch => stretch[0]))}")
     expect not reply.starts_with("No free course") and not reply.starts_with("Every mile")
   }
 }
 
 test "help doesn't promise the cheapest line, since naming one more place may cost less" {
-  var sitting = Session(game.generate(1), Company.all)
+  var sitting = two_people(1, "")
   expect sitting.answer("survey F C G").contains("£5,100")
   expect sitting.answer("survey F C g4 G").contains("£4,500")
   expect not sitting.answer("help").contains("cheapest line")
-}
-
-// The course and the price that a reply to survey or appraise begins with, if it has them.
-fn printed_quote(reply: Str) -> Quote? {
-  [course, estimate, ..] = reply.lines() else return none
-  (amount, _) = (try estimate.strip_prefix("It would cost £")).cut(' ')
-  price = amount.replace(",", "").to_int() else panic("an estimate has a price")
-  Quote { course: fixtures.sites(course), price }
-}
-
-// Asks a question, which has to leave the whole session as it was, except that a quote that it
-// prints is remembered.
-fn Session.ask(edit self, typed: Str) -> List<Text> {
-  var expected = copy self
-  reply = @answer(typed)
-  if printed_quote(reply) is some(quoted) { expected.quotes.last[@duel.mover()] = quoted }
-  expect self == expected
-  reply.lines().map(line => Text(line))
-}
-
-fn two_people(seed: u64, script: Str) -> Session {
-  var sitting = Session(game.generate(seed), Company.all)
-  _ = sitting.answer_all(script)
-  sitting
 }
 
 test "the company with the last word is advised on each toll that would move some cargo" {
@@ -417,8 +417,6 @@ test "a line that no cargo wants has one row, and its best toll is the lowest" {
   ]
 }
 
-const if_nothing_changes = "That holds only if no toll changes and nothing else is built."
-
 test "a line is surveyed and valued" {
   var sitting = two_people(1, "")
   expect sitting.ask("appraise Goole Elland Hythe") == [
@@ -504,7 +502,7 @@ test "an appraisal that the computer's reply will spoil says what it assumes" {
   var sitting = Session(game.generate(1), [:canal])
   expect sitting.ask("appraise B H")[2..] == [
     "At a toll of 14 it would add £19,320 by round 10, and pay for itself in round 3.",
-    "That holds only if no toll changes and nothing else is built.",
+    if_nothing_changes,
   ]
 }
 
@@ -521,7 +519,7 @@ test "any appraisal ends with what it assumes, unless it's refused" (seed: u64) 
     }
   }
 
-  places = positions.draw_crowded_course(edit rng).map(site => site_name(site)).join(" ")
+  places = names_of(positions.draw_crowded_course(edit rng))
   surveyed = sitting.ask("survey {places}")
   reply = sitting.ask("appraise {places}")
   if surveyed is [_refusal] {
@@ -568,7 +566,7 @@ const one_a_turn = "You can build one line a turn. Type undo to choose another."
 
 fn Session.newest_course(self) -> Text {
   line = @duel.network.lines.last() else panic("a line has been built")
-  line.course.map(site => site_name(site)).join(" ")
+  names_of(line.course)
 }
 
 test "build with no places builds the surveyed course, as the turn's one line" {
@@ -582,7 +580,7 @@ test "build with no places builds the surveyed course, as the turn's one line" {
 
 test "an appraisal replaces the last priced line, and its toll isn't used" {
   var sitting = two_people(1, "survey A C; appraise Hythe Elland Goole")
-  expect sitting.ask("build at 1000") == ["A toll is a whole number of pounds, from 0 to 999."]
+  expect sitting.ask("build at 1000") == [bad_toll]
   cost = "  It costs £2,400 for 7 miles, 2 locks.\nThat leaves £3,600.\n"
   expect sitting.answer("build")
     == "Canal builds C1, Hythe - Elland - Goole, at a toll of 10.\n{cost}"
@@ -695,7 +693,7 @@ test "a priced line that undo has made dearer is refused, and one that's cheaper
 
 test "a higher price is reported after a bad toll, a second line or a taken mile, and before cash" {
   var sitting = two_people(1, "appraise G E; done; build k4 k5 k6; done; done")
-  expect sitting.ask("build at 1000") == ["A toll is a whole number of pounds, from 0 to 999."]
+  expect sitting.ask("build at 1000") == [bad_toll]
   expect sitting.answer("build B C D A at 999").ends_with("That leaves £1,000.\n")
   expect sitting.ask("build") == [one_a_turn]
   _ = sitting.answer("done")
@@ -714,7 +712,7 @@ test "a priced line that has since lost a mile is refused, and no way round is b
 // few sites, so that they often cross and take each other's miles.
 fn draw_command(edit rng: random.Rng) -> Text {
   sites = fixtures.sites("b2 c2 d2 b3 c3 d3 c4")
-  places = List.filled_by(rng.between(1, 3), _ => site_name(sites[rng.below(sites.size)])).join(" ")
+  places = names_of(List.filled_by(rng.between(1, 3), _ => sites[rng.below(sites.size)]))
   choices: List<Text> = [
     "survey {places}",
     "survey {places}",
@@ -746,7 +744,7 @@ test "build with no places is the same as naming each site last printed, unless 
     }
 
     Quote { course, price } = printed[company]
-    names = course.map(site => site_name(site)).join(" ")
+    names = names_of(course)
     toll = ["", "at 0", "at 14", "at 999", "at 1000"][rng.below(5)]
     before = copy sitting
     var by_hand = copy sitting
@@ -835,9 +833,9 @@ test "a refusal or a survey explains itself, and changes nothing" {
   before = sitting.duel
   (typed, reply) = each(
     ("survey c1 c3", "c1 c2 c3\nIt would cost £900 for 2 miles, 1 bridge."),
-    ("survey A A", "No free course runs through those places without touching itself."),
+    ("survey A A", no_course),
     ("build a1 o1 o9 a9", "That costs £9,000, and you have £6,000."),
-    ("build A C A", "No free course runs through those places without touching itself."),
+    ("build A C A", no_course),
     ("toll C1 0", "That line is your rival's."),
     ("toll all 0", "You have no lines yet."),
     ("advise", "Name your lines, as in: advise C1"),
