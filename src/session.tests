@@ -6,38 +6,38 @@ import ./positions
 import ./quotes { Quote }
 import ./reports { pounds }
 
-const bad_toll = "A toll is a whole number of pounds, from 0 to 999."
-const no_course = "No free course runs through those places without touching itself."
-const if_nothing_changes = "That holds only if no toll changes and nothing else is built."
+pub const bad_toll = "A toll is a whole number of pounds, from 0 to 999."
+pub const no_course = "No free course runs through those places without touching itself."
+pub const if_nothing_changes = "That holds only if no toll changes and nothing else is built."
 
-fn coal_session(people: [Company] = Company.all) -> Session {
+pub fn coal_session(people: [Company] = Company.all) -> Session {
   Session(Game(plain(), [Trade { from: :ashby, to: :burslem, tons: 5, worth: 50 }]), people)
 }
 
 // A seed's game between two people, after they have typed the script.
-fn two_people(seed: u64, script: Str) -> Session {
+pub fn two_people(seed: u64, script: Str) -> Session {
   var sitting = Session(game.generate(seed), Company.all)
-  _ = sitting.answer_all(script)
+  _ = answer_all(edit sitting, script)
   sitting
 }
 
 // A script has semicolons between its commands.
-fn Session.answer_all(edit self, script: Str) -> Text {
-  script.split(';').map(typed => @answer(typed)).join("")
+pub fn answer_all(edit sitting: Session, script: Str) -> Text {
+  script.split(';').map(typed => sitting.answer(typed)).join("")
 }
 
 // Asks a question, which has to leave the whole session as it was, except that a quote that it
 // prints is remembered.
-fn Session.ask(edit self, typed: Str) -> List<Text> {
-  var expected = copy self
-  reply = @answer(typed)
-  if printed_quote(reply) is some(quoted) { expected.quotes.last[@duel.mover()] = quoted }
-  expect self == expected
+pub fn ask(edit sitting: Session, typed: Str) -> List<Text> {
+  var expected = copy sitting
+  reply = sitting.answer(typed)
+  if printed_quote(reply) is some(quoted) { expected.quotes.last[sitting.duel.mover()] = quoted }
+  expect sitting == expected
   reply.lines().map(line => Text(line))
 }
 
 // The course and the price that a reply to survey or appraise begins with, if it has them.
-fn printed_quote(reply: Str) -> Quote? {
+pub fn printed_quote(reply: Str) -> Quote? {
   [course, estimate, ..] = reply.lines() else return none
   (amount, _) = (try estimate.strip_prefix("It would cost £")).cut(' ')
   price = amount.replace(",", "").to_int() else panic("an estimate has a price")
@@ -48,7 +48,7 @@ test "two owners share a shipment through a new wharf" {
   var sitting = coal_session()
   expect sitting.answer("build Ashby c2 at 20")
     == "Canal builds C1, Ashby - c2, at a toll of 20.\n  It costs £200 for 1 mile.\nThat leaves £5,800.\n"
-  printed = sitting.answer_all("done; build c2 B; wharf c2; toll all 25; done")
+  printed = answer_all(edit sitting, "done; build c2 B; wharf c2; toll all 25; done")
   expect printed.contains("5t coal  Ashby  Burslem     50    50  won 100  won 125  C1 [c2] R1\n")
   expect printed.contains("Road      £6,000   £125   £950  £5,175\n")
   expect printed.contains("== Round 2 of 10: Road leads ==")
@@ -60,7 +60,7 @@ test "the computer takes its turns, and says what it did" {
   expect opening.contains("Canal leads ==\nCanal builds C1, Ashby - Burslem, at a toll of 25.\n")
   expect opening.ends_with("Road has £6,000. Build, set your tolls, and type done.\n")
 
-  printed = sitting.answer_all("build A B at 10; done; done")
+  printed = answer_all(edit sitting, "build A B at 10; done; done")
   expect printed.contains("lost by 10  won 200")
 
   // Matching the fare is enough, since the canal is the shorter.
@@ -70,7 +70,7 @@ test "the computer takes its turns, and says what it did" {
 test "with the last word, the computer charges all it can on the line that it has just built" {
   var sitting = Session(game.generate(1851), [:road])
   _ = sitting.start()
-  _ = sitting.answer_all("build e5 f2 at 3; toll all 0; done; build e5 k3 m2 at 7")
+  _ = answer_all(edit sitting, "build e5 f2 at 3; toll all 0; done; build e5 k3 m2 at 7")
   printed = sitting.answer("done")
   expect printed.contains("Canal builds C2, Dudley - Frome, at a toll of 3.\n  It costs £3,600 ")
   expect printed.contains("\nTolls: Canal £3,298, Road £0.")
@@ -97,7 +97,10 @@ test "the forecast is what the accounts then show, in every round" {
 
 test "toll all sets each of the mover's tolls, and cash shows what it has just spent" {
   var sitting = coal_session()
-  _ = sitting.answer_all("build a1 b1; done; build a9 b9; done; done; build c1 d1; toll all 999")
+  _ = answer_all(
+    edit sitting,
+    "build a1 b1; done; build a9 b9; done; done; build c1 d1; toll all 999",
+  )
   expect sitting.duel.network.lines.map(line => line.toll) == [999, 10, 999]
   expect sitting.answer("cash").lines()[1] == "Canal     £6,000     £0   £400  £5,600"
 }
@@ -107,7 +110,7 @@ test "a course is surveyed and priced for the company whose turn it is" {
   for site in fixtures.sites("c1 c2") { hilly.heights[site] = 1 }
   var sitting = Session(Game(hilly, []), Company.all)
   expect sitting.answer("survey A B") == "b2 b3 c3 d3 d2\nIt would cost £800 for 4 miles.\n"
-  expect sitting.answer_all("done; survey A B")
+  expect answer_all(edit sitting, "done; survey A B")
     .ends_with("b2 c2 d2\nIt would cost £700 for 2 miles, 2 cuttings.\n")
 }
 
@@ -125,25 +128,25 @@ const burslem_is_shut = "Every mile into Burslem already has a line."
 
 test "a town that's shut is given as the reason, to either company and for any command" {
   var sitting = two_people(1, "done; build a2 B c2; done")
-  expect sitting.ask("survey A B")[1].starts_with("It would cost")
+  expect ask(edit sitting, "survey A B")[1].starts_with("It would cost")
   _ = sitting.answer("build b1 B b3")
-  expect sitting.ask("survey B H") == [burslem_is_shut]
+  expect ask(edit sitting, "survey B H") == [burslem_is_shut]
   _ = sitting.answer("done")
   for typed in ["survey A B", "survey b2 A", "appraise A B H", "build Ashby Burslem at 9"] {
-    expect sitting.ask(typed) == [burslem_is_shut]
+    expect ask(edit sitting, typed) == [burslem_is_shut]
   }
 
-  expect sitting.ask("build A B at 1000") == [bad_toll]
-  expect sitting.ask("survey A C A") == [no_course]
+  expect ask(edit sitting, "build A B at 1000") == [bad_toll]
+  expect ask(edit sitting, "survey A C A") == [no_course]
 }
 
 test "the first shut place that's typed is named, and one free mile isn't shut" {
   var sitting = two_people(1, "build a2 a1 b1; done; build a2 B c2; done; build b1 B; done")
-  expect sitting.ask("survey A B C")
+  expect ask(edit sitting, "survey A B C")
     == ["The surveyor reached Burslem, and found no way on to Cromford. Try naming more places."]
-  _ = sitting.answer_all("build A B; done")
-  expect sitting.ask("survey C a1 B") == ["Every mile into a1 already has a line."]
-  expect sitting.ask(each("survey C B a1", "survey B B")) == [burslem_is_shut]
+  _ = answer_all(edit sitting, "build A B; done")
+  expect ask(edit sitting, "survey C a1 B") == ["Every mile into a1 already has a line."]
+  expect ask(edit sitting, each("survey C B a1", "survey B B")) == [burslem_is_shut]
 }
 
 test "the cheaper end's course is taken, and runs from the first place named" {
@@ -251,7 +254,7 @@ test "help doesn't promise the cheapest line, since naming one more place may co
 
 test "the company with the last word is advised on each toll that would move some cargo" {
   var sitting = two_people(1, "build G E H at 14; done; build B G H at 13")
-  expect sitting.ask("advise R1") == [
+  expect ask(edit sitting, "advise R1") == [
     "Up to   Canal    Road  Then loses",
     "    5    £336  £1,015  E-G",
     "   13    £588  £2,093  G-H",
@@ -259,10 +262,10 @@ test "the company with the last word is advised on each toll that would move som
     "  999  £1,078      £0  -",
     "A toll of 13 is best, and earns £2,093. You now earn £2,093.",
   ]
-  expect sitting.ask("advise R1 C1") == ["That line is your rival's."]
+  expect ask(edit sitting, "advise R1 C1") == ["That line is your rival's."]
 
-  _ = sitting.answer_all("done; toll R1 16; done")
-  expect sitting.ask("advise C1") == [
+  _ = answer_all(edit sitting, "done; toll R1 16; done")
+  expect ask(edit sitting, "advise C1") == [
     "Up to   Canal    Road  Then loses",
     "   10  £1,260  £1,232  B-H",
     "   14  £1,078      £0  E-G",
@@ -271,12 +274,13 @@ test "the company with the last word is advised on each toll that would move som
     "  999      £0      £0  -",
     "A toll of 10 is best, and earns £1,260. You now earn £1,078.",
   ]
-  expect sitting.answer_all("toll C1 10; done").contains("\nTolls: Canal £1,260, Road £1,232.")
+  expect answer_all(edit sitting, "toll C1 10; done")
+    .contains("\nTolls: Canal £1,260, Road £1,232.")
 }
 
 test "a shipment that changes its route twice is in two rows" {
   var sitting = two_people(2, "build E D C at 9; done; build A C at 12; wharf d4")
-  expect sitting.ask("advise R1") == [
+  expect ask(edit sitting, "advise R1") == [
     "Up to   Canal  Road  Then loses",
     "    9    £891  £702  A-C",
     "   12    £891  £288  E-C",
@@ -284,8 +288,8 @@ test "a shipment that changes its route twice is in two rows" {
     "A toll of 9 is best, and earns £702. You now earn £288.",
   ]
 
-  _ = sitting.answer_all("done; done")
-  expect sitting.ask("advise C1") == [
+  _ = answer_all(edit sitting, "done; done")
+  expect ask(edit sitting, "advise C1") == [
     "Up to   Canal  Road  Then loses",
     "    4    £756  £216  A-C",
     "    8  £1,080    £0  E-C",
@@ -302,7 +306,7 @@ fn may_do_more(rival: Str) -> Text {
 
 test "the leader is also advised on the rival's best reply, and that comes true" {
   var sitting = two_people(1, "build G E H at 14")
-  expect sitting.ask("advise C1") == [
+  expect ask(edit sitting, "advise C1") == [
     "Up to   Canal  Road  Then loses",
     "   14  £1,078    £0  E-G",
     "   15    £705    £0  G-H",
@@ -313,8 +317,8 @@ test "the leader is also advised on the rival's best reply, and that comes true"
     may_do_more("Road"),
   ]
 
-  _ = sitting.answer_all("done; build B G H at 13; done")
-  expect sitting.ask("advise R1") == [
+  _ = answer_all(edit sitting, "done; build B G H at 13; done")
+  expect ask(edit sitting, "advise R1") == [
     "Up to   Canal    Road  Then loses",
     "    5    £336  £1,015  E-G",
     "   14    £588  £2,254  G-H B-H",
@@ -323,12 +327,12 @@ test "the leader is also advised on the rival's best reply, and that comes true"
     "If Canal then changes one toll, 16 is best, and earns £1,232.",
     may_do_more("Canal"),
   ]
-  expect sitting.answer_all("toll R1 16; done; toll C1 10; done").contains(", Road £1,232.")
+  expect answer_all(edit sitting, "toll R1 16; done; toll C1 10; done").contains(", Road £1,232.")
 }
 
 test "the leader may do better after the reply than before it" {
   var sitting = two_people(2, "build E D C at 9; done; build A C at 12; wharf d4; done; done; done")
-  expect sitting.ask("advise all") == [
+  expect ask(edit sitting, "advise all") == [
     "Up to   Canal  Road  Then loses",
     "    4    £900  £216  A-C",
     "    8  £1,368    £0  E-C",
@@ -345,11 +349,11 @@ test "the leader may do better after the reply than before it" {
 test "the leader is warned that its rival may build, as the computer then does" {
   var sitting = Session(game.generate(2), [:canal])
   _ = sitting.answer("build C E")
-  expect sitting.ask("advise all").last_items(2) == [
+  expect ask(edit sitting, "advise all").last_items(2) == [
     "If Road then changes one toll, 13 is best, and earns £1,248.",
     "Road may instead build, or change several tolls, and leave you less.",
   ]
-  expect sitting.answer_all("toll all 13; done").contains("\nTolls: Canal £0, ")
+  expect answer_all(edit sitting, "toll all 13; done").contains("\nTolls: Canal £0, ")
 }
 
 test "in any position, the leader's advice and no other ends with a warning of its rival" (
@@ -360,7 +364,7 @@ test "in any position, the leader's advice and no other ends with a warning of i
   duel = sitting.duel
   id = rng.choice(duel.network.lines_of(duel.mover())) else return
   for lines in ["all", duel.network.line_name(id)] {
-    reply = sitting.ask("advise {lines}")
+    reply = ask(edit sitting, "advise {lines}")
     if duel.is_leaders_turn {
       expect reply.last() == may_do_more(if duel.round() % 2 == 1 { "Road" } else { "Canal" })
     } else {
@@ -371,7 +375,7 @@ test "in any position, the leader's advice and no other ends with a warning of i
 
 test "several lines are tried at one toll, and a line that's named twice counts once" {
   var sitting = two_people(10, "build A B at 6; done; build H B at 14; done; build E C at 10")
-  expect sitting.ask(each("advise R1", "advise R1 R1")) == [
+  expect ask(edit sitting, each("advise R1", "advise R1 R1")) == [
     "Up to  Canal    Road  Then loses",
     "    7   £288  £2,378  B-C",
     "   11   £288  £2,716  H-A",
@@ -382,7 +386,7 @@ test "several lines are tried at one toll, and a line that's named twice counts 
     "If Canal then changes one toll, 9 is best, and earns £2,424.",
     may_do_more("Canal"),
   ]
-  expect sitting.ask("advise R2") == [
+  expect ask(edit sitting, "advise R2") == [
     "Up to  Canal    Road  Then loses",
     "    0   £144  £1,708  B-C",
     "    8   £144  £2,344  E-B",
@@ -392,7 +396,7 @@ test "several lines are tried at one toll, and a line that's named twice counts 
     "If Canal then changes one toll, 8 is best, and earns £2,344.",
     may_do_more("Canal"),
   ]
-  expect sitting.ask(each("advise all", "ADVISE r2 r1 r2")) == [
+  expect ask(edit sitting, each("advise all", "ADVISE r2 r1 r2")) == [
     "Up to  Canal    Road  Then loses",
     "    8   £288  £2,296  B-C",
     "   10   £288  £2,570  E-B",
@@ -408,7 +412,7 @@ test "several lines are tried at one toll, and a line that's named twice counts 
 
 test "a line that no cargo wants has one row, and its best toll is the lowest" {
   var sitting = two_people(1, "build A D at 5")
-  expect sitting.ask("advise C1") == [
+  expect ask(edit sitting, "advise C1") == [
     "Up to  Canal  Road  Then loses",
     "  999     £0    £0  -",
     "A toll of 0 is best, and earns £0. You now earn £0.",
@@ -419,33 +423,33 @@ test "a line that no cargo wants has one row, and its best toll is the lowest" {
 
 test "a line is surveyed and valued" {
   var sitting = two_people(1, "")
-  expect sitting.ask("appraise Goole Elland Hythe") == [
+  expect ask(edit sitting, "appraise Goole Elland Hythe") == [
     "j5 k5 l5 m5 m6 n6 n7 n8",
     "It would cost £2,400 for 7 miles, 2 locks.",
     "At a toll of 14 it would add £10,780 by round 10, and pay for itself in round 3.",
     if_nothing_changes,
   ]
-  expect sitting.ask("appraise B D")[2]
+  expect ask(edit sitting, "appraise B D")[2]
     == "At a toll of 11 it would add £5,940 by round 10, and pay for itself in round 5."
-  expect sitting.ask("appraise A D")[2]
+  expect ask(edit sitting, "appraise A D")[2]
     == "At a toll of 17 it would add £1,224 by round 10, and not pay for itself."
-  expect sitting.ask("appraise a9 b9")
+  expect ask(edit sitting, "appraise a9 b9")
     == ["a9 b9", "It would cost £200 for 1 mile.", "It would add nothing.", if_nothing_changes]
 
-  expect sitting.answer_all("build G E H at 14" + "; done".repeat(20))
+  expect answer_all(edit sitting, "build G E H at 14" + "; done".repeat(20))
     .contains("\nCanal     £6,000  £10,780  £2,400  £14,380\n")
 }
 
 test "a line is valued though the company has built this turn, and can't pay" {
   var sitting = two_people(1, "build G E H at 14")
-  expect sitting.ask(each("appraise B H", "appraise H B"))[1..] == [
+  expect ask(edit sitting, each("appraise B H", "appraise H B"))[1..] == [
     "It would cost £4,600 for 18 miles, 2 locks.",
     "At a toll of 14 it would add £17,640 by round 10, and pay for itself in round 3.",
     if_nothing_changes,
   ]
 
-  _ = sitting.answer_all("done; done")
-  expect sitting.ask("appraise B G H")[1..] == [
+  _ = answer_all(edit sitting, "done; done")
+  expect ask(edit sitting, "appraise B G H")[1..] == [
     "It would cost £4,700 for 18 miles, 2 cuttings.",
     "At a toll of 13 it would add £18,837 by round 10, and pay for itself in round 4.",
     if_nothing_changes,
@@ -454,14 +458,14 @@ test "a line is valued though the company has built this turn, and can't pay" {
 
 test "a line may be best free of toll, for the cargo that it brings to the others" {
   var sitting = two_people(2, "build E D C at 9; done; build A C at 12")
-  expect sitting.ask("appraise wharf d4") == [
+  expect ask(edit sitting, "appraise wharf d4") == [
     "It would cost £300.",
     "It would add £4,176 by round 10, and pay for itself in round 2.",
     if_nothing_changes,
   ]
 
-  _ = sitting.answer_all("wharf d4; done; done")
-  expect sitting.ask("appraise F E")[2]
+  _ = answer_all(edit sitting, "wharf d4; done; done")
+  expect ask(edit sitting, "appraise F E")[2]
     == "At a toll of 0 it would add £10,773 by round 10, and pay for itself in round 4."
 }
 
@@ -472,35 +476,35 @@ test "a wharf may lose money, add too little or add nothing" {
     "It would lose £1,120 by round 10.",
     if_nothing_changes,
   ]
-  expect sitting.ask("appraise wharf h4") == loss
-  _ = sitting.answer_all("done; build A C at 4")
-  expect sitting.ask("appraise wharf h4")[1]
+  expect ask(edit sitting, "appraise wharf h4") == loss
+  _ = answer_all(edit sitting, "done; build A C at 4")
+  expect ask(edit sitting, "appraise wharf h4")[1]
     == "It would add £256 by round 10, and not pay for itself."
-  _ = sitting.answer_all("wharf h4; undo")
-  expect sitting.ask("appraise wharf h4") == loss
-  _ = sitting.answer_all("done; toll C1 999")
-  expect sitting.ask("appraise wharf h4")[1] == "It would add nothing."
+  _ = answer_all(edit sitting, "wharf h4; undo")
+  expect ask(edit sitting, "appraise wharf h4") == loss
+  _ = answer_all(edit sitting, "done; toll C1 999")
+  expect ask(edit sitting, "appraise wharf h4")[1] == "It would add nothing."
 }
 
 test "late works are valued over only the rounds that are left" {
   var sitting = two_people(1, "done;".repeat(16))
-  expect sitting.ask("appraise E G C")[2]
+  expect ask(edit sitting, "appraise E G C")[2]
     == "At a toll of 14 it would add £3,780 by round 10, and pay for itself in round 10."
-  expect sitting.ask("appraise B H")[2]
+  expect ask(edit sitting, "appraise B H")[2]
     == "At a toll of 14 it would add £3,864 by round 10, and not pay for itself."
 
   _ = sitting.answer("build B H at 14")
   _ = sitting.answer("done")
   for _ in 0..2 {
     _ = sitting.answer("done")
-    expect sitting.ask("appraise A D")[2]
+    expect ask(edit sitting, "appraise A D")[2]
       == "At a toll of 17 it would add £408 by round 10, and not pay for itself."
   }
 }
 
 test "an appraisal that the computer's reply will spoil says what it assumes" {
   var sitting = Session(game.generate(1), [:canal])
-  expect sitting.ask("appraise B H")[2..] == [
+  expect ask(edit sitting, "appraise B H")[2..] == [
     "At a toll of 14 it would add £19,320 by round 10, and pay for itself in round 3.",
     if_nothing_changes,
   ]
@@ -511,7 +515,7 @@ test "any appraisal ends with what it assumes, unless it's refused" (seed: u64) 
   var sitting = Session(positions.draw_crowded(edit rng), Company.all)
   built = sitting.duel.network
   for site in built.bridges {
-    reply = sitting.ask("appraise wharf {site_name(site)}")
+    reply = ask(edit sitting, "appraise wharf {site_name(site)}")
     if built.wharves.has(site) {
       expect reply == ["There's already a wharf at {site_name(site)}."]
     } else {
@@ -520,8 +524,8 @@ test "any appraisal ends with what it assumes, unless it's refused" (seed: u64) 
   }
 
   places = names_of(positions.draw_crowded_course(edit rng))
-  surveyed = sitting.ask("survey {places}")
-  reply = sitting.ask("appraise {places}")
+  surveyed = ask(edit sitting, "survey {places}")
+  reply = ask(edit sitting, "appraise {places}")
   if surveyed is [_refusal] {
     expect reply == surveyed
   } else {
@@ -532,24 +536,24 @@ test "any appraisal ends with what it assumes, unless it's refused" (seed: u64) 
 test "a mistake in an appraisal gets only the message that survey or wharf gives" {
   var sitting = two_people(1, "")
   for places in ["", "A", "A z9", "A B A", "D F A G", "A B at 5"] {
-    expect sitting.ask("appraise {places}") == sitting.ask("survey {places}")
+    expect ask(edit sitting, "appraise {places}") == ask(edit sitting, "survey {places}")
   }
 
   for place in ["", "a1", "F", "z9"] {
-    expect sitting.ask("appraise wharf {place}") == sitting.ask("wharf {place}")
+    expect ask(edit sitting, "appraise wharf {place}") == ask(edit sitting, "wharf {place}")
   }
 }
 
 test "both commands answer in a game against the computer" {
   var sitting = Session(game.generate(1), [:canal])
-  expect sitting.ask("appraise B H")[2]
+  expect ask(edit sitting, "appraise B H")[2]
     == "At a toll of 14 it would add £19,320 by round 10, and pay for itself in round 3."
   _ = sitting.answer("build B H at 14")
-  expect sitting.ask("advise C1").last_items(2)
+  expect ask(edit sitting, "advise C1").last_items(2)
     == ["If Road then changes one toll, 14 is best, and earns £1,932.", may_do_more("Road")]
 
   _ = sitting.answer("done")
-  expect sitting.ask("advise all") == [
+  expect ask(edit sitting, "advise all") == [
     "Up to  Canal    Road  Then loses",
     "    0     £0    £678  B-D",
     "    4   £552    £738  B-H",
@@ -557,7 +561,7 @@ test "both commands answer in a game against the computer" {
     "  999     £0  £1,368  -",
     "A toll of 4 is best, and earns £552. You now earn £168.",
   ]
-  expect sitting.ask("appraise E G")[2]
+  expect ask(edit sitting, "appraise E G")[2]
     == "At a toll of 14 it would add £8,190 by round 10, and pay for itself in round 3."
 }
 
@@ -575,12 +579,12 @@ test "build with no places builds the surveyed course, as the turn's one line" {
     == "Canal builds C1, Goole - Elland, at a toll of 10.\n"
       + "  It costs £1,900 for 7 miles, 1 lock.\nThat leaves £4,100.\n"
   expect sitting.newest_course() == "j5 j4 k4 l4 m4 n4 n5 n6"
-  expect sitting.ask(each("build at 12", "build A C")) == [one_a_turn]
+  expect ask(edit sitting, each("build at 12", "build A C")) == [one_a_turn]
 }
 
 test "an appraisal replaces the last priced line, and its toll isn't used" {
   var sitting = two_people(1, "survey A C; appraise Hythe Elland Goole")
-  expect sitting.ask("build at 1000") == [bad_toll]
+  expect ask(edit sitting, "build at 1000") == [bad_toll]
   cost = "  It costs £2,400 for 7 miles, 2 locks.\nThat leaves £3,600.\n"
   expect sitting.answer("build")
     == "Canal builds C1, Hythe - Elland - Goole, at a toll of 10.\n{cost}"
@@ -592,18 +596,18 @@ test "an appraisal replaces the last priced line, and its toll isn't used" {
 
 test "a company that has priced nothing is asked for places, whatever its rival has priced" {
   var sitting = two_people(1, each("", "survey A A", "build G E", "survey G E; done"))
-  expect sitting.ask(each("build", "build at 8", "build at 1000")) == [name_places]
+  expect ask(edit sitting, each("build", "build at 8", "build at 1000")) == [name_places]
 }
 
 test "one place is too few, even after a survey" {
   var sitting = two_people(1, "survey G E")
-  expect sitting.ask(each("build A", "build A at 8", "build at")) == [name_places]
+  expect ask(edit sitting, each("build A", "build A at 8", "build at")) == [name_places]
 }
 
 test "each company keeps its own line, through mistakes, other builds and later turns" {
   var sitting = two_people(1, "survey G E; survey A zz; appraise A A; build B C at 9")
-  expect sitting.ask("build") == [one_a_turn]
-  _ = sitting.answer_all("done; survey A D; done")
+  expect ask(edit sitting, "build") == [one_a_turn]
+  _ = answer_all(edit sitting, "done; survey A D; done")
   expect sitting.answer("build at 7")
     == "Road builds R1, Ashby - Dudley, at a toll of 7.\n"
       + "  It costs £1,200 for 4 miles, 2 cuttings.\nThat leaves £4,800.\n"
@@ -612,15 +616,15 @@ test "each company keeps its own line, through mistakes, other builds and later 
     == "Canal builds C2, Goole - Elland, at a toll of 13.\n"
       + "  It costs £1,500 for 5 miles, 1 lock.\nThat leaves £3,300.\n"
   _ = sitting.answer("done")
-  expect sitting.ask("build") == ["There's already a line between j5 and k5."]
+  expect ask(edit sitting, "build") == ["There's already a line between j5 and k5."]
 }
 
 test "a company can save up for the line that it priced" {
   var sitting = two_people(1, "build G E H at 14; survey D A B C F; done; done; done")
-  expect sitting.ask("build at 12") == ["That costs £6,600, and you have £4,678."]
+  expect ask(edit sitting, "build at 12") == ["That costs £6,600, and you have £4,678."]
   _ = sitting.answer("done")
-  expect sitting.ask("build at 12") == ["That costs £6,600, and you have £5,756."]
-  _ = sitting.answer_all("done; done; done")
+  expect ask(edit sitting, "build at 12") == ["That costs £6,600, and you have £5,756."]
+  _ = answer_all(edit sitting, "done; done; done")
   expect sitting.answer("build at 12")
     == "Canal builds C2, Dudley - Ashby - Burslem - Cromford - Frome, at a toll of 12.\n"
       + "  It costs £6,600 for 23 miles, 4 locks.\nThat leaves £234.\n"
@@ -630,7 +634,7 @@ test "neither undo nor appraising a wharf changes the last priced line" {
   var sitting = two_people(1, "survey A C; done; build G E at 12; done; done; survey k4 k7; undo")
   cost = "  It costs £1,500 for 3 miles, 1 lock, 1 bridge.\nThat leaves £4,500.\n"
   expect sitting.answer("build at 6") == "Canal builds C1, k4 - k7, at a toll of 6.\n{cost}"
-  expect sitting.ask("appraise wharf k5")
+  expect ask(edit sitting, "appraise wharf k5")
     == ["It would cost £300.", "It would add nothing.", if_nothing_changes]
   _ = sitting.answer("undo")
   expect sitting.answer("build at 7") == "Canal builds C1, k4 - k7, at a toll of 7.\n{cost}"
@@ -638,17 +642,18 @@ test "neither undo nor appraising a wharf changes the last priced line" {
 
 test "tolls and advice don't change the last priced line" {
   var sitting = two_people(1, "build G E H at 14; done; done; done")
-  _ = sitting.answer_all("appraise F E; toll C1 6; appraise F E; advise C1")
+  _ = answer_all(edit sitting, "appraise F E; toll C1 6; appraise F E; advise C1")
   expect sitting.answer("build at 9")
     == "Canal builds C2, Frome - Elland, at a toll of 9.\n"
       + "  It costs £1,700 for 6 miles, 1 lock.\nThat leaves £2,978.\n"
-  expect sitting.ask("advise C2").last()
+  expect ask(edit sitting, "advise C2").last()
     == "A toll of 11 is best, and earns £594. You now earn £570."
 }
 
 test "the computer's turns don't change the last priced line" {
   var sitting = Session(game.generate(1), [:canal])
-  expect sitting.answer_all("build G E H at 14; appraise A D; done").contains("Road builds R2")
+  expect answer_all(edit sitting, "build G E H at 14; appraise A D; done")
+    .contains("Road builds R2")
   expect sitting.answer("build at 11")
     == "Canal builds C2, Ashby - Dudley, at a toll of 11.\n"
       + "  It costs £1,800 for 4 miles, 2 locks.\nThat leaves £2,388.\n"
@@ -657,8 +662,8 @@ test "the computer's turns don't change the last priced line" {
 test "a priced line that the rival has since crossed pays for the bridge once that's quoted" {
   var sitting = coal_session()
   expect sitting.answer("survey A B") == "b2 c2 d2\nIt would cost £400 for 2 miles.\n"
-  _ = sitting.answer_all("done; build c2 c3; done; done")
-  expect sitting.ask(each("build", "build at 12")) == [price_rise("£400", "£800")]
+  _ = answer_all(edit sitting, "done; build c2 c3; done; done")
+  expect ask(edit sitting, each("build", "build at 12")) == [price_rise("£400", "£800")]
   _ = sitting.answer("survey A c2 B")
   expect sitting.answer("build")
     == "Canal builds C1, Ashby - Burslem, at a toll of 10.\n"
@@ -673,39 +678,39 @@ fn price_rise(quoted: Str, now: Str) -> Text {
 
 test "a priced line that the computer has since crossed is refused until it's priced again" {
   var sitting = Session(game.generate(5), [:canal])
-  _ = sitting.answer_all("survey A B; done")
+  _ = answer_all(edit sitting, "survey A B; done")
   refusal = "That line was priced at £1,200, and would now cost £1,600. Price it again first."
-  expect sitting.ask("build") == [refusal]
+  expect ask(edit sitting, "build") == [refusal]
   _ = sitting.answer("undo")
-  expect sitting.ask("build") == [refusal]
-  expect sitting.answer_all("appraise A B; build at 9")
+  expect ask(edit sitting, "build") == [refusal]
+  expect answer_all(edit sitting, "appraise A B; build at 9")
     .ends_with("  It costs £1,600 for 6 miles, 1 bridge.\nThat leaves £4,400.\n")
 }
 
 test "a priced line that undo has made dearer is refused, and one that's cheaper is built" {
   var sitting = two_people(1, "build h4 h5; survey g5 h5 i5; undo")
-  expect sitting.ask("build") == [price_rise("£400", "£1,900")]
-  expect sitting.ask("survey g5 h5 i5")[1] == "It would cost £1,900 for 2 miles, 1 tunnel."
-  _ = sitting.answer_all("build h4 h5; done; done; done")
+  expect ask(edit sitting, "build") == [price_rise("£400", "£1,900")]
+  expect ask(edit sitting, "survey g5 h5 i5")[1] == "It would cost £1,900 for 2 miles, 1 tunnel."
+  _ = answer_all(edit sitting, "build h4 h5; done; done; done")
   expect sitting.answer("build at 8")
     == "Canal builds C2, g5 - i5, at a toll of 8.\n  It costs £400 for 2 miles.\nThat leaves £3,900.\n"
 }
 
 test "a higher price is reported after a bad toll, a second line or a taken mile, and before cash" {
   var sitting = two_people(1, "appraise G E; done; build k4 k5 k6; done; done")
-  expect sitting.ask("build at 1000") == [bad_toll]
+  expect ask(edit sitting, "build at 1000") == [bad_toll]
   expect sitting.answer("build B C D A at 999").ends_with("That leaves £1,000.\n")
-  expect sitting.ask("build") == [one_a_turn]
+  expect ask(edit sitting, "build") == [one_a_turn]
   _ = sitting.answer("done")
-  expect sitting.ask("build") == [price_rise("£1,500", "£1,900")]
-  _ = sitting.answer_all("done; build l5 m5; done; done")
-  expect sitting.ask("build") == ["There's already a line between l5 and m5."]
+  expect ask(edit sitting, "build") == [price_rise("£1,500", "£1,900")]
+  _ = answer_all(edit sitting, "done; build l5 m5; done; done")
+  expect ask(edit sitting, "build") == ["There's already a line between l5 and m5."]
 }
 
 test "a priced line that has since lost a mile is refused, and no way round is built" {
   var sitting = coal_session()
-  _ = sitting.answer_all("survey A B; done; build d2 c2; done; done")
-  expect sitting.ask("build") == ["There's already a line between c2 and d2."]
+  _ = answer_all(edit sitting, "survey A B; done; build d2 c2; done; done")
+  expect ask(edit sitting, "build") == ["There's already a line between c2 and d2."]
 }
 
 // Anything that a person might do between pricing a line and building it. Lines are drawn among a
@@ -795,19 +800,19 @@ test "whatever happens after a quote, build with no places costs no more than wa
 
 test "old accounts don't change with the tolls" {
   var sitting = coal_session()
-  _ = sitting.answer_all("build A B; done; build A B; done")
+  _ = answer_all(edit sitting, "build A B; done; build A B; done")
   first = sitting.answer("accounts")
   expect first.contains("lost by 20")
-  _ = sitting.answer_all("toll R1 1; done; done")
+  _ = answer_all(edit sitting, "toll R1 1; done; done")
   expect sitting.answer("accounts 1") == first
   expect sitting.answer("accounts").contains("lost by 16")
 }
 
 test "undo goes back to the start of the turn, and no further" {
   var sitting = coal_session()
-  _ = sitting.answer_all("build A B; done")
+  _ = answer_all(edit sitting, "build A B; done")
   before = sitting.duel
-  _ = sitting.answer_all("build c1 c3; wharf c2; undo; undo")
+  _ = answer_all(edit sitting, "build c1 c3; wharf c2; undo; undo")
   expect sitting.duel == before
 }
 
@@ -829,7 +834,7 @@ test "undo stays within the turn, in every turn, whoever plays" {
 
 test "a refusal or a survey explains itself, and changes nothing" {
   var sitting = coal_session()
-  _ = sitting.answer_all("build A B; done")
+  _ = answer_all(edit sitting, "build A B; done")
   before = sitting.duel
   (typed, reply) = each(
     ("survey c1 c3", "c1 c2 c3\nIt would cost £900 for 2 miles, 1 bridge."),
@@ -867,31 +872,32 @@ test "whatever is typed, the answer is whole lines" (script: List<(u8, Text?)>) 
 
 test "advice starts from the tolls that have been posted in this turn" {
   var sitting = two_people(1, "build G E H at 14; done; build B G H at 13; done; toll R1 16")
-  expect sitting.ask("advise R1")[4] == "A toll of 14 is best, and earns £2,254. You now earn £0."
+  expect ask(edit sitting, "advise R1")[4]
+    == "A toll of 14 is best, and earns £2,254. You now earn £0."
   _ = sitting.answer("undo")
-  expect sitting.ask("advise R1")[4]
+  expect ask(edit sitting, "advise R1")[4]
     == "A toll of 14 is best, and earns £2,254. You now earn £2,093."
 }
 
 test "an appraisal starts from what has been built and posted in this turn" {
   var sitting = two_people(1, "build G E H at 14")
-  expect sitting.ask("appraise B G")[2]
+  expect ask(edit sitting, "appraise B G")[2]
     == "At a toll of 14 it would add £17,640 by round 10, and pay for itself in round 2."
   _ = sitting.answer("toll C1 5")
-  expect sitting.ask("appraise B G")[2]
+  expect ask(edit sitting, "appraise B G")[2]
     == "At a toll of 19 it would add £17,080 by round 10, and pay for itself in round 2."
   _ = sitting.answer("undo")
-  expect sitting.ask("appraise B G")[2] == "It would add nothing."
+  expect ask(edit sitting, "appraise B G")[2] == "It would add nothing."
 }
 
 test "a line is valued in the direction that it's named, since that can settle a tie" {
   var sitting = two_people(6, "done; build H C F at 8; done; done")
-  expect sitting.ask("appraise H E F")[..3] == [
+  expect ask(edit sitting, "appraise H E F")[..3] == [
     "m2 n2 n3 n4 n5 n6 m6 m7 l7 k7",
     "It would cost £3,300 for 9 miles, 3 locks.",
     "At a toll of 8 it would add £9,160 by round 10, and pay for itself in round 5.",
   ]
-  expect sitting.ask("appraise F E H")[..3] == [
+  expect ask(edit sitting, "appraise F E H")[..3] == [
     "k7 l7 m7 m6 n6 n5 n4 n3 n2 m2",
     "It would cost £3,300 for 9 miles, 3 locks.",
     "At a toll of 8 it would add £9,376 by round 10, and pay for itself in round 5.",
@@ -900,24 +906,25 @@ test "a line is valued in the direction that it's named, since that can settle a
 
 test "accounts shows the round that's named, or the last, and only one that's been played" {
   var sitting = two_people(1, "build G E H at 13; done; build G H at 13; done")
-  _ = sitting.answer_all("toll R1 12; done; done")
-  expect sitting.ask("accounts 1").last() == "Tolls: Canal £1,001, Road £0. Porters' fees: £0."
-  expect sitting.ask("accounts").last() == "Tolls: Canal £546, Road £420. Porters' fees: £0."
-  expect sitting.ask("accounts 3") == ["That round hasn't been played."]
+  _ = answer_all(edit sitting, "toll R1 12; done; done")
+  expect ask(edit sitting, "accounts 1").last()
+    == "Tolls: Canal £1,001, Road £0. Porters' fees: £0."
+  expect ask(edit sitting, "accounts").last() == "Tolls: Canal £546, Road £420. Porters' fees: £0."
+  expect ask(edit sitting, "accounts 3") == ["That round hasn't been played."]
 }
 
 test "a mistake in typing says what to type" {
   var sitting = coal_session()
-  expect sitting.ask("accounts last") == ["Name a round by its number, as in: accounts 2"]
-  expect sitting.ask("toll R1") == ["Name a line and a toll, as in: toll C1 12"]
-  expect sitting.ask("dig") == ["That isn't a command. Type help to see them."]
+  expect ask(edit sitting, "accounts last") == ["Name a round by its number, as in: accounts 2"]
+  expect ask(edit sitting, "toll R1") == ["Name a line and a toll, as in: toll C1 12"]
+  expect ask(edit sitting, "dig") == ["That isn't a command. Type help to see them."]
 }
 
 test "help, rules and cargo each show their own page" {
   var sitting = two_people(1, "")
   expect sitting.answer("help") == help.command_list()
   expect sitting.answer("rules") == help.rules()
-  expect sitting.ask("cargo").last() == "4t iron   Dudley   Cromford     65  from round 10"
+  expect ask(edit sitting, "cargo").last() == "4t iron   Dudley   Cromford     65  from round 10"
 }
 
 test "a duel in which nobody builds is a draw" {
@@ -928,7 +935,8 @@ test "a duel in which nobody builds is a draw" {
 
 test "the computer reports each line, wharf and toll of its turn, or that it has changed nothing" {
   var sitting = Session(game.generate(16), [:canal])
-  printed = sitting.answer_all("build A B C at 8; done; build E G at 9; done; done; done; done")
+  printed =
+    answer_all(edit sitting, "build A B C at 8; done; build E G at 9; done; done; done; done")
   for news in [
     "Road leads ==\nRoad builds R2, Elland - n6, at a toll of 2.\n  It costs £750 for 3 miles.\n"
       + "Road builds a wharf at e6 for £300.\nRoad sets the toll on R1 to 10 (it was 12).\n\n",
