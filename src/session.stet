@@ -17,7 +17,7 @@ import ./survey { Impasse }
 part session_rules
 
 pub type Session {
-  duel: Game,
+  pub readonly duel: Game,
   people: List<Company>,  // The computer runs any other company.
   turn_start: Game,
   // Kept as text, since the margin that a shipment was lost by depends on that round's tolls.
