@@ -1,3 +1,5 @@
+// The helpers for any test that types commands, and then the tests of turns, undo and refusals.
+// Surveys, advice, appraisals and quotes each have a session_*.tests file.
 import random
 import ./fixtures { names_of, plain }
 import ./freight { Trade }
@@ -8,6 +10,14 @@ import ./quotes { Quote }
 pub const bad_toll = "A toll is a whole number of pounds, from 0 to 999."
 pub const no_course = "No free course runs through those places without touching itself."
 pub const if_nothing_changes = "That holds only if no toll changes and nothing else is built."
+
+// The starts of commands, for a test that types anything.
+const phrases = [
+  "done", "done", "done", "undo", "forecast", "map", "lines", "cargo", "cash", "rules", "help",
+  "accounts", "build A B", "build c1 c3 at 0", "build A E F B at 3", "wharf c2", "toll all 7",
+  "toll C1 999", "advise all", "advise C1", "appraise A F", "appraise wharf c2", "build",
+  "build at",
+]
 
 pub fn coal_session(people: [Company] = Company.all) -> Session {
   Session(Game(plain(), [Trade { from: :ashby, to: :burslem, tons: 5, worth: 50 }]), people)
@@ -43,6 +53,8 @@ pub fn printed_quote(reply: Str) -> Quote? {
   Quote { course: fixtures.sites(course), price }
 }
 
+// Turns and accounts
+
 test "two owners share a shipment through a new wharf" {
   var sitting = coal_session()
   expect sitting.answer("build Ashby c2 at 20")
@@ -51,47 +63,6 @@ test "two owners share a shipment through a new wharf" {
   expect printed.contains("5t coal  Ashby  Burslem     50    50  won 100  won 125  C1 [c2] R1\n")
   expect printed.contains("Road      £6,000   £125   £950  £5,175\n")
   expect printed.contains("== Round 2 of 10: Road leads ==")
-}
-
-test "the computer takes its turns, and says what it did" {
-  var sitting = coal_session([:road])
-  opening = sitting.start()
-  expect opening.contains("Canal leads ==\nCanal builds C1, Ashby - Burslem, at a toll of 25.\n")
-  expect opening.ends_with("Road has £6,000. Build, set your tolls, and type done.\n")
-
-  printed = answer_all(edit sitting, "build A B at 10; done; done")
-  expect printed.contains("lost by 10  won 200")
-
-  // Matching the fare is enough, since the canal is the shorter.
-  expect printed.contains("Canal sets the toll on C1 to 20 (it was 25).\n")
-}
-
-test "with the last word, the computer charges all it can on the line that it has just built" {
-  var sitting = Session(game.generate(1851), [:road])
-  _ = sitting.start()
-  _ = answer_all(edit sitting, "build e5 f2 at 3; toll all 0; done; build e5 k3 m2 at 7")
-  printed = sitting.answer("done")
-  expect printed.contains("Canal builds C2, Dudley - Frome, at a toll of 3.\n  It costs £3,600 ")
-  expect printed.contains("\nTolls: Canal £3,298, Road £0.")
-}
-
-test "the computer answers any position that people built, and hands the turn back" (seed: u64) {
-  var rng = random.new(seed)
-  duel = positions.draw(edit rng)
-  person = duel.mover().rival()
-  var sitting = Session(duel, [person])
-  expect sitting.start().ends_with("\n")
-  expect sitting.is_finished() or sitting.duel.mover() == person
-}
-
-test "the forecast is what the accounts then show, in every round" {
-  var sitting = two_people(1, "build Goole Elland Hythe at 4; done; build Burslem Cromford at 4")
-  for round in 1..=game.rounds {
-    forecast = sitting.answer("forecast")
-    _ = sitting.answer("done")
-    expect sitting.printed_accounts[round - 1].lines()[1..] == forecast.lines()[1..]
-    if round < game.rounds { _ = sitting.answer("done") }
-  }
 }
 
 test "toll all sets each of the mover's tolls, and cash shows what it has just spent" {
@@ -104,6 +75,25 @@ test "toll all sets each of the mover's tolls, and cash shows what it has just s
   expect sitting.answer("cash").lines()[1] == "Canal     £6,000     £0   £400  £5,600"
 }
 
+test "the forecast is what the accounts then show, in every round" {
+  var sitting = two_people(1, "build Goole Elland Hythe at 4; done; build Burslem Cromford at 4")
+  for round in 1..=game.rounds {
+    forecast = sitting.answer("forecast")
+    _ = sitting.answer("done")
+    expect sitting.printed_accounts[round - 1].lines()[1..] == forecast.lines()[1..]
+    if round < game.rounds { _ = sitting.answer("done") }
+  }
+}
+
+test "accounts shows the round that's named, or the last, and only one that's been played" {
+  var sitting = two_people(1, "build G E H at 13; done; build G H at 13; done")
+  _ = answer_all(edit sitting, "toll R1 12; done; done")
+  expect ask(edit sitting, "accounts 1").last()
+    == "Tolls: Canal £1,001, Road £0. Porters' fees: £0."
+  expect ask(edit sitting, "accounts").last() == "Tolls: Canal £546, Road £420. Porters' fees: £0."
+  expect ask(edit sitting, "accounts 3") == ["That round hasn't been played."]
+}
+
 test "old accounts don't change with the tolls" {
   var sitting = coal_session()
   _ = answer_all(edit sitting, "build A B; done; build A B; done")
@@ -113,6 +103,21 @@ test "old accounts don't change with the tolls" {
   expect sitting.answer("accounts 1") == first
   expect sitting.answer("accounts").contains("lost by 16")
 }
+
+test "help, rules and cargo each show their own page" {
+  var sitting = two_people(1, "")
+  expect sitting.answer("help") == help.command_list()
+  expect sitting.answer("rules") == help.rules()
+  expect ask(edit sitting, "cargo").last() == "4t iron   Dudley   Cromford     65  from round 10"
+}
+
+test "a duel in which nobody builds is a draw" {
+  var sitting = two_people(3, "done;".repeat(19))
+  expect sitting.answer("done").ends_with("\n\nThe duel is a draw.\n")
+  expect sitting.is_finished()
+}
+
+// Undo
 
 test "undo goes back to the start of the turn, and no further" {
   var sitting = coal_session()
@@ -138,6 +143,8 @@ test "undo stays within the turn, in every turn, whoever plays" {
   }
 }
 
+// Refusals
+
 test "a refusal or a survey explains itself, and changes nothing" {
   var sitting = coal_session()
   _ = answer_all(edit sitting, "build A B; done")
@@ -161,12 +168,12 @@ test "a refusal or a survey explains itself, and changes nothing" {
   expect sitting.duel == before
 }
 
-const phrases = [
-  "done", "done", "done", "undo", "forecast", "map", "lines", "cargo", "cash", "rules", "help",
-  "accounts", "build A B", "build c1 c3 at 0", "build A E F B at 3", "wharf c2", "toll all 7",
-  "toll C1 999", "advise all", "advise C1", "appraise A F", "appraise wharf c2", "build",
-  "build at",
-]
+test "a mistake in typing says what to type" {
+  var sitting = coal_session()
+  expect ask(edit sitting, "accounts last") == ["Name a round by its number, as in: accounts 2"]
+  expect ask(edit sitting, "toll R1") == ["Name a line and a toll, as in: toll C1 12"]
+  expect ask(edit sitting, "dig") == ["That isn't a command. Type help to see them."]
+}
 
 test "whatever is typed, the answer is whole lines" (script: List<(u8, Text?)>) {
   var sitting = coal_session()
@@ -176,33 +183,19 @@ test "whatever is typed, the answer is whole lines" (script: List<(u8, Text?)>) 
   }
 }
 
-test "accounts shows the round that's named, or the last, and only one that's been played" {
-  var sitting = two_people(1, "build G E H at 13; done; build G H at 13; done")
-  _ = answer_all(edit sitting, "toll R1 12; done; done")
-  expect ask(edit sitting, "accounts 1").last()
-    == "Tolls: Canal £1,001, Road £0. Porters' fees: £0."
-  expect ask(edit sitting, "accounts").last() == "Tolls: Canal £546, Road £420. Porters' fees: £0."
-  expect ask(edit sitting, "accounts 3") == ["That round hasn't been played."]
-}
+// The computer's turns
 
-test "a mistake in typing says what to type" {
-  var sitting = coal_session()
-  expect ask(edit sitting, "accounts last") == ["Name a round by its number, as in: accounts 2"]
-  expect ask(edit sitting, "toll R1") == ["Name a line and a toll, as in: toll C1 12"]
-  expect ask(edit sitting, "dig") == ["That isn't a command. Type help to see them."]
-}
+test "the computer takes its turns, and says what it did" {
+  var sitting = coal_session([:road])
+  opening = sitting.start()
+  expect opening.contains("Canal leads ==\nCanal builds C1, Ashby - Burslem, at a toll of 25.\n")
+  expect opening.ends_with("Road has £6,000. Build, set your tolls, and type done.\n")
 
-test "help, rules and cargo each show their own page" {
-  var sitting = two_people(1, "")
-  expect sitting.answer("help") == help.command_list()
-  expect sitting.answer("rules") == help.rules()
-  expect ask(edit sitting, "cargo").last() == "4t iron   Dudley   Cromford     65  from round 10"
-}
+  printed = answer_all(edit sitting, "build A B at 10; done; done")
+  expect printed.contains("lost by 10  won 200")
 
-test "a duel in which nobody builds is a draw" {
-  var sitting = two_people(3, "done;".repeat(19))
-  expect sitting.answer("done").ends_with("\n\nThe duel is a draw.\n")
-  expect sitting.is_finished()
+  // Matching the fare is enough, since the canal is the shorter.
+  expect printed.contains("Canal sets the toll on C1 to 20 (it was 25).\n")
 }
 
 test "the computer reports each line, wharf and toll of its turn, or that it has changed nothing" {
@@ -219,4 +212,22 @@ test "the computer reports each line, wharf and toll of its turn, or that it has
   ] {
     expect printed.contains(news)
   }
+}
+
+test "with the last word, the computer charges all it can on the line that it has just built" {
+  var sitting = Session(game.generate(1851), [:road])
+  _ = sitting.start()
+  _ = answer_all(edit sitting, "build e5 f2 at 3; toll all 0; done; build e5 k3 m2 at 7")
+  printed = sitting.answer("done")
+  expect printed.contains("Canal builds C2, Dudley - Frome, at a toll of 3.\n  It costs £3,600 ")
+  expect printed.contains("\nTolls: Canal £3,298, Road £0.")
+}
+
+test "the computer answers any position that people built, and hands the turn back" (seed: u64) {
+  var rng = random.new(seed)
+  duel = positions.draw(edit rng)
+  person = duel.mover().rival()
+  var sitting = Session(duel, [person])
+  expect sitting.start().ends_with("\n")
+  expect sitting.is_finished() or sitting.duel.mover() == person
 }
