@@ -68,9 +68,7 @@ test "it serves today's cargo before a richer trade that opens later" {
 }
 
 // Plays the computer's turn, and then tries each of its lines at every toll that cargo could pay.
-fn check_turn(seed: u64) {
-  var rng = random.new(seed)
-  var duel = positions.draw(edit rng)
+fn check_turn(take duel: Game) {
   for move in plan_turn(duel) { expect duel.play(move) succeeds }
   if duel.is_leaders_turn { return }
 
@@ -86,10 +84,19 @@ fn check_turn(seed: u64) {
 test "its plan is allowed in any position, and its last word can't be bettered by one toll" (
   seed: u64,
 ) {
-  check_turn(seed)
+  var rng = random.new(seed)
+  check_turn(positions.draw(edit rng))
 }
 
-test "a wharf that it thinks better of doesn't hold its toll down" { check_turn(9710) }
+test "a wharf that it thinks better of doesn't hold its toll down" {
+  var rng = random.new(9710)
+  duel = positions.draw(edit rng)
+
+  // Few positions show this, so the test has to notice if the seed ever gives another.
+  expect duel.trades.map(trade => trade.worth) == [71, 264, 231]
+  expect duel.network.lines.map(line => line.toll) == [999, 10, 40, 999, 999, 5, 40, 1, 0, 999, 40]
+  check_turn(duel)
+}
 
 // All of a drawn position's trades are open, so no wharf is bought for cargo that's yet to come.
 test "with the last word, it buys a wharf only where cargo then changes carriers" (seed: u64) {

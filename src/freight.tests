@@ -1,6 +1,7 @@
 import random
 import ./fixtures { at, line, network_of }
 import ./model
+import ./positions
 
 fn coal(to: Town, worth: u16) -> Trade { Trade { from: :ashby, to, tons: 3, worth } }
 
@@ -24,8 +25,8 @@ test "cargo changes carriers at a bridge only once it has a wharf" {
 
 test "routes, ties and tolls match a model that tries every journey" (seed: u64, favored: Company) {
   var rng = random.new(seed)
-  built = model.tangle(edit rng)
-  for shipment in ship_all(built, model.local_trades(), favored) {
+  built = positions.draw_tangle(edit rng)
+  for shipment in ship_all(built, positions.tangle_trades(), favored) {
     match model.chosen(model.every_journey(built, shipment.trade), favored) {
       none => expect shipment.outcome is :no_route
       some(best) if best.price() > 25 => expect shipment.outcome == :too_dear(best.price())

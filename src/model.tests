@@ -1,11 +1,9 @@
 // A slow model of the shippers, which the tests share. It tries every journey over the lines
 // themselves, and sorts them by the published rule.
-import random { Rng }
 import ./company { Company }
-import ./fixtures { plain }
 import ./freight { Trade }
-import ./land { Site, Town }
-import ./network { Line, Network }
+import ./land { Site }
+import ./network { Network }
 import ./routes { Stop }
 
 // `ages` says when each of its miles was built, with transfers last of all.
@@ -68,29 +66,4 @@ pub fn chosen(possible: [Journey], favored: Company) -> Journey? {
       way.ages[..],
     )
   )
-}
-
-// Short lines crowded among four towns, with few different tolls, so that ties are common.
-pub fn tangle(edit rng: Rng) -> Network {
-  var built = Network(plain())
-  for _ in 0..rng.between(10, 60) {
-    var course: List<Site> = [land.site_at(rng.between(1, 3), rng.between(1, 3))]
-    for i in 0..rng.between(1, 2) {
-      if Site.of(course[i] + [1, -1, 15, -15][rng.below(4)]) is some(site) { course.push(site) }
-    }
-
-    if built.obstacle_to_line(course) is none {
-      built.add_line(Line { owner: Company.all[rng.below(2)], course, toll: 5 * rng.below(3) })
-    }
-
-    if built.obstacle_to_wharf(course[0]) is none and rng.chance(0.3) { built.add_wharf(course[0]) }
-  }
-
-  built
-}
-
-// Cargo from each of a tangle's four towns to each of them.
-pub fn local_trades() -> List<Trade> {
-  towns: [Town; 4] = [:ashby, :burslem, :elland, :frome]
-  towns.flat_map(from => towns.map(to => Trade { from, to, tons: 2, worth: 25 }))
 }

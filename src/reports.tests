@@ -1,6 +1,7 @@
 import random
 import ./fixtures { at, line, network_of, plain, sites }
 import ./model { Journey }
+import ./positions
 
 test "the accounts show each shipment won, shared, lost or left at home" {
   built = network_of([
@@ -78,14 +79,14 @@ test "each printed fare, verdict, route and total matches a model that tries eve
   has_odd_tolls: Bool,
 ) {
   var rng = random.new(seed)
-  var built = model.tangle(edit rng)
+  var built = positions.draw_tangle(edit rng)
 
   // A tangle's tolls are multiples of five, which would leave out the narrow losses.
   if has_odd_tolls {
     for id in 0..built.lines.size { built.set_toll(id, rng.below(12)) }
   }
 
-  offered = model.local_trades().filter(trade => trade.from != trade.to)
+  offered = positions.tangle_trades().filter(trade => trade.from != trade.to)
   page = accounts(built, freight.ship_all(built, offered, favored))
   var canal = 0, road = 0, porters = 0
   for position, trade in offered {

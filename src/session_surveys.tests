@@ -3,7 +3,7 @@ import random
 import ./company { Company }
 import ./fixtures { names_of, plain }
 import ./game { Game }
-import ./land { Site }
+import ./land
 import ./positions
 import ./quotes { Quote }
 import ./reports { pounds }
@@ -134,13 +134,8 @@ test "a course that exists is never denied, and naming all its sites gets just t
   var rng = random.new(seed)
   var sitting = Session(positions.draw(edit rng), Company.all)
   built = sitting.duel.network
-  var course: List<Site> = [rng.below(land.site_count)]
-  for i in 0..60 {
-    onward =
-      land.neighbors(course[i]).filter(site => built.obstacle_to_line(course + [site]) is none)
-    course.push(rng.choice(onward) else break)
-  }
-
+  start = rng.below(land.site_count)
+  course = positions.walk(start, 60, edit rng, (from, to) => built.owner_of_mile(from, to) is none)
   if course.size < 2 { return }
   expect sitting.answer("survey {names_of(course)}").lines()[0] == names_of(course)
   for gap in 2..10 {
