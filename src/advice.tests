@@ -6,7 +6,7 @@ import ./network { Network }
 import ./positions
 import ./routes
 
-// The ticket's words, one toll at a time.
+// A slow model of `advise`, as README.md describes it. It posts each toll and reads the forecast.
 fn slow_advice(duel: Game, lines: [LineId]) -> Advice {
   mover = duel.mover()
   forecasts = List.filled_by(max_toll + 1, toll => with_toll(duel, lines, toll).forecast())

@@ -1,5 +1,5 @@
 import random
-import ./fixtures { at, plain, sites }
+import ./fixtures { at, coal_game, plain, sites }
 import ./freight { Trade }
 import ./positions
 
@@ -48,7 +48,7 @@ test "it buys no wharf where a branch joins its own line at a bridge" {
 }
 
 test "it builds nothing that can't pay for itself in the rounds that are left" {
-  var duel = Game(plain(), [Trade { from: :ashby, to: :burslem, tons: 5, worth: 50 }])
+  var duel = coal_game()
   expect plan_turn(duel) == [:line(sites("b2 c2 d2"), 25)]
   while duel.round() < game.rounds { duel.end_turn() }
   expect plan_turn(duel) == []
@@ -61,7 +61,7 @@ test "it weighs a trade of any size over all the rounds ahead" (tons: u8) {
 }
 
 test "it serves today's cargo before a richer trade that opens later" {
-  today = Trade { from: :ashby, to: :burslem, tons: 5, worth: 50 }
+  today = fixtures.coal
   later = Trade { from: :goole, to: :hythe, tons: 9, worth: 50 }
   worthless = List.filled(12, Trade { ..today, worth: 0 })
   expect plan_turn(Game(plain(), [today] + worthless + [later])) == [:line(sites("b2 c2 d2"), 25)]

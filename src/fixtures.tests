@@ -1,7 +1,11 @@
 // A small world that the tests share.
 import ./company { Company }
+import ./freight { Trade }
+import ./game { Game }
 import ./land { Land, Site, parse_site, site_count, site_name }
 import ./network { Line, Network, Toll }
+
+pub const coal = Trade { from: :ashby, to: :burslem, tons: 5, worth: 50 }
 
 pub fn at(name: Str) -> Site { parse_site(name) else panic("no such site") }
 
@@ -19,6 +23,9 @@ pub fn plain() -> Land {
     town_sites: [at("b2"), at("d2"), at("f2"), at("h2"), at("b4"), at("d4"), at("f4"), at("h4")],
   }
 }
+
+// A new game on the plain, whose only cargo is the coal.
+pub fn coal_game() -> Game { Game(plain(), [coal]) }
 
 pub fn line(owner: Company, names: Str, toll: Toll = 1) -> Line {
   Line { owner, course: sites(names), toll }

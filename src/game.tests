@@ -1,8 +1,4 @@
-import ./fixtures { at, plain, sites }
-
-fn coal_game() -> Game {
-  Game(plain(), [Trade { from: :ashby, to: :burslem, tons: 5, worth: 50 }])
-}
+import ./fixtures { at, coal_game, plain, sites }
 
 test "the lead alternates, and the game ends after ten rounds" {
   var duel = coal_game(), movers = ""

@@ -1,5 +1,5 @@
 import random
-import ./fixtures { at, line, network_of, plain, sites }
+import ./fixtures { at, coal_game, line, network_of, plain, sites }
 import ./model { Journey }
 import ./positions
 
@@ -126,15 +126,14 @@ test "an estimate names each kind of work" {
 }
 
 test "the cargo list says when each trade opens" {
-  var duel =
-    Game(plain(), List.filled(13, Trade { from: :ashby, to: :burslem, tons: 5, worth: 50 }))
+  var duel = Game(plain(), List.filled(13, fixtures.coal))
   for _ in 0..2 { duel.end_turn() }
   expect trades(duel).lines()[10..].map(row => cells(row)[4])
     == ["every round", "every round", "from round 3", "from round 4"]
 }
 
 test "the standings explain each company's cash" {
-  var duel = Game(plain(), [Trade { from: :ashby, to: :burslem, tons: 5, worth: 50 }])
+  var duel = coal_game()
   expect final_result(duel) == "The duel is a draw.\n"
   duel.play(:line(sites("b2 c2 d2"), 25))
   for _ in 0..2 { duel.end_turn() }

@@ -1,8 +1,7 @@
 // The helpers for any test that types commands, and then the tests of turns, undo and refusals.
 // Surveys, advice, appraisals and quotes each have a session_*.tests file.
 import random
-import ./fixtures { names_of, plain }
-import ./freight { Trade }
+import ./fixtures { coal_game }
 import ./land { site_name }
 import ./positions
 import ./quotes { Quote }
@@ -19,9 +18,7 @@ const phrases = [
   "build at",
 ]
 
-pub fn coal_session(people: [Company] = Company.all) -> Session {
-  Session(Game(plain(), [Trade { from: :ashby, to: :burslem, tons: 5, worth: 50 }]), people)
-}
+pub fn coal_session(people: [Company] = Company.all) -> Session { Session(coal_game(), people) }
 
 // A seed's game between two people, after they have typed the script.
 pub fn two_people(seed: u64, script: Str) -> Session {

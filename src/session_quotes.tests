@@ -145,7 +145,7 @@ test "a priced line that the rival has since crossed pays for the bridge once th
 test "a priced line that the computer has since crossed is refused until it's priced again" {
   var sitting = Session(game.generate(5), [:canal])
   _ = answer_all(edit sitting, "survey A B; done")
-  refusal = "That line was priced at £1,200, and would now cost £1,600. Price it again first."
+  refusal = price_rise("£1,200", "£1,600")
   expect ask(edit sitting, "build") == [refusal]
   _ = sitting.answer("undo")
   expect ask(edit sitting, "build") == [refusal]
