@@ -7,47 +7,13 @@ import ./game { Game }
 import ./network { LineId, Toll, max_toll }
 import ./takings { Incomes, Posting, Takings, Trial }
 
+part proofs/best_reply
+
 // The incomes at a toll, and the trades that a pound more would move.
 pub data Row { up_to: Toll, incomes: Incomes, lost: List<Trade> }
 
 // Only the leader has a reply to fear, and so a best toll after it.
 pub data Advice { rows: List<Row>, best: Choice, earned_now: Int, after_reply: Choice? }
-
-// The rival has changed no toll, or the toll on one of its own lines.
-spec fn is_reply(trial: Trial, toll: Toll, posting: Posting) -> Bool {
-  posting == Posting { toll }
-    or (posting.toll == toll
-      and posting.rival_lines is [id]
-      and trial.built.lines.get(id)?.owner == trial.company.rival())
-}
-
-// The posting earns the rival less than these incomes, or as much and the leader no less.
-spec fn is_no_better_reply(
-  trial: Trial,
-  trades: [Trade],
-  posting: Posting,
-  incomes: Incomes,
-) -> Bool {
-  every shipments: [Shipment] {
-    if trial.settles(trades, posting, shipments) {
-      rival = freight.earned(shipments, trial.company.rival())
-      rival < incomes.rival
-        or (rival == incomes.rival and freight.earned(shipments, trial.company) >= incomes.own)
-    }
-  }
-}
-
-spec fn follows_a_reply(trial: Trial, trades: [Trade], toll: Toll, incomes: Incomes) -> Bool {
-  any posting: Posting {
-    is_reply(trial, toll, posting) and trial.yields(trades, posting, incomes)
-  }
-}
-
-spec fn follows_best_reply(trial: Trial, trades: [Trade], toll: Toll, incomes: Incomes) -> Bool {
-  follows_a_reply(trial, trades, toll, incomes) and every posting: Posting {
-    if is_reply(trial, toll, posting) { is_no_better_reply(trial, trades, posting, incomes) }
-  }
-}
 
 pub fn advise(duel: Game, lines: [LineId]) -> Advice {
   require takings.owns(duel.network, duel.mover(), lines)
@@ -64,14 +30,7 @@ pub fn advise(duel: Game, lines: [LineId]) -> Advice {
 
   // The same goes for the leader's best toll after the rival's best reply.
   claim (result.after_reply is not none) == duel.is_leaders_turn
-  claim if result.after_reply is some(guarded) {
-    every toll: Toll {
-      any incomes: Incomes {
-        follows_best_reply(asked, cargo, toll, incomes)
-          and guarded.stands_against(toll, incomes.own)
-      }
-    }
-  }
+  claim if result.after_reply is some(guarded) { is_best_after_reply(guarded, asked, cargo) }
 
   trial = Trial { built: duel.network, favored: duel.leader(), company: duel.mover(), lines }
   trades = duel.trades_in(duel.round())
@@ -140,22 +99,6 @@ fn after_replies(trial: Trial, trades: [Trade], unanswered: [Incomes]) -> List<I
   answered
 }
 
-// No toll below `end` on this line of the rival's is a better reply.
-spec fn is_unbeaten_on(
-  trial: Trial,
-  trades: [Trade],
-  toll: Toll,
-  id: LineId,
-  end: Int,
-  incomes: Incomes,
-) -> Bool {
-  every reply: Toll {
-    if reply < end {
-      is_no_better_reply(trial, trades, Posting { toll, rival_lines: [id], reply }, incomes)
-    }
-  }
-}
-
 // The rival can raise its toll to the top of a band without moving any cargo. That costs it nothing
 // and leaves the leader's income alone, so only those tolls need trying.
 fn best_reply_on(
@@ -184,34 +127,7 @@ fn best_reply_on(
     reply = current.map(band => band.up_to).min() else max_toll
     paid = current.map(band => band.value)
     incomes = takings.total(paid, toll, reply)
-
-    proof takings.total_is_yielded(
-      trial,
-      trades,
-      Posting { toll, rival_lines: [id], reply },
-      paid,
-      incomes,
-    )
-    prove every lower: Toll {
-      if from <= lower <= reply {
-        is_no_better_reply(
-          trial,
-          trades,
-          Posting { toll, rival_lines: [id], reply: lower },
-          incomes,
-        )
-      }
-    } by {
-      lower_reply_is_no_better(
-        trial,
-        trades,
-        Posting { toll, rival_lines: [id], reply: lower },
-        reply,
-        paid,
-        incomes,
-      )
-    }
-
+    proof top_of_band_is_best(trial, trades, toll, id, from, reply, paid, incomes)
     chosen = if best is some(known) and not is_better_reply(incomes, known) {
       known
     } else {
@@ -224,31 +140,53 @@ fn best_reply_on(
   }
 }
 
-proof fn lower_reply_is_no_better(
-  trial: Trial,
-  trades: [Trade],
-  posting: Posting,
-  higher: Toll,
-  paid: [Takings],
-  incomes: Incomes,
-) {
-  require paid.size == trades.size, posting.reply <= higher
-  require every i, one in paid { trial.foretells(trades[i], posting, one) }
-  require incomes.own == paid.sum(one => one.own.due(posting.toll))
-  require incomes.rival == paid.sum(one => one.rival.due(higher))
-  claim is_no_better_reply(trial, trades, posting, incomes)
-
-  prove every shipments: [Shipment] {
-    if trial.settles(trades, posting, shipments) {
-      freight.earned(shipments, trial.company.rival()) <= incomes.rival
-        and freight.earned(shipments, trial.company) == incomes.own
-    }
-  } by {
-    takings.shipments_add_up(trial, trades, posting, paid, shipments)
-  }
-}
-
 // Of equally good replies, the rival makes the one that's worst for the leader.
 fn is_better_reply(a: Incomes, b: Incomes) -> Bool {
   a.rival > b.rival or (a.rival == b.rival and a.own < b.own)
+}
+
+// The rest of this file states the rule about replies apart from the code, for the claims above.
+
+// The rival has changed no toll, or the toll on one of its own lines.
+spec fn is_reply(trial: Trial, toll: Toll, posting: Posting) -> Bool {
+  posting == Posting { toll }
+    or (posting.toll == toll
+      and posting.rival_lines is [id]
+      and trial.built.lines.get(id)?.owner == trial.company.rival())
+}
+
+// The posting earns the rival less than these incomes, or as much and the leader no less.
+spec fn is_no_better_reply(
+  trial: Trial,
+  trades: [Trade],
+  posting: Posting,
+  incomes: Incomes,
+) -> Bool {
+  every shipments: [Shipment] {
+    if trial.settles(trades, posting, shipments) {
+      rival = freight.earned(shipments, trial.company.rival())
+      rival < incomes.rival
+        or (rival == incomes.rival and freight.earned(shipments, trial.company) >= incomes.own)
+    }
+  }
+}
+
+spec fn follows_a_reply(trial: Trial, trades: [Trade], toll: Toll, incomes: Incomes) -> Bool {
+  any posting: Posting {
+    is_reply(trial, toll, posting) and trial.yields(trades, posting, incomes)
+  }
+}
+
+spec fn follows_best_reply(trial: Trial, trades: [Trade], toll: Toll, incomes: Incomes) -> Bool {
+  follows_a_reply(trial, trades, toll, incomes) and every posting: Posting {
+    if is_reply(trial, toll, posting) { is_no_better_reply(trial, trades, posting, incomes) }
+  }
+}
+
+spec fn is_best_after_reply(guarded: Choice, trial: Trial, trades: [Trade]) -> Bool {
+  every toll: Toll {
+    any incomes: Incomes {
+      follows_best_reply(trial, trades, toll, incomes) and guarded.stands_against(toll, incomes.own)
+    }
+  }
 }
