@@ -9,6 +9,9 @@ pub const rounds = 10
 pub const starting_cash = 6000
 const opening_trades = 10
 
+// Claims use this, and the code uses `rounds`, so that a slip in one can't change both.
+pub const published_rounds = 10
+
 pub type Move = line(course: List<Site>, toll: Toll) | wharf(Site) | toll(LineId, Toll)
 
 pub type Refusal =
@@ -50,14 +53,15 @@ spec fn Game.lines_left(self) -> Int {
 }
 
 // There's one shipment, in full, for each trade that's open: ten in round 1, and one more in each
-// later round.
+// later round. The numbers are stated apart from `opening_trades`, to check `trades_in`.
 spec fn covers_open_trades(shipments: [Shipment], trades: [Trade], round: Int) -> Bool {
   shipments.size == min(9 + round, trades.size)
     and every position, shipment in shipments { shipment.trade == trades[position] }
 }
 
-// The canal leads the odd rounds, and the road the even ones.
-spec fn leader_of(round: Int) -> Company {
+// The canal leads the odd rounds, and the road the even ones. It's stated apart from `leader_in`,
+// to check that.
+spec fn published_leader(round: Int) -> Company {
   if round % 2 == 0 { :road } else { :canal }
 }
 
@@ -108,7 +112,7 @@ pub fn Game.round(self) -> Int { @accounts.size + 1 }
 
 pub fn Game.is_over(self) -> Bool {
   // The duel ends once the tenth round's cargo has moved, and no sooner.
-  claim result == (@accounts.size == 10)
+  claim result == (@accounts.size == published_rounds)
 
   @accounts.size >= rounds
 }
@@ -121,7 +125,7 @@ pub fn leader_in(round: Int) -> Company {
 pub fn Game.leader(self) -> Company { leader_in(@round()) }
 
 pub fn Game.mover(self) -> Company {
-  claim (result == leader_of(@accounts.size + 1)) == @is_leaders_turn
+  claim (result == published_leader(@accounts.size + 1)) == @is_leaders_turn
 
   if @is_leaders_turn { @leader() } else { @leader().rival() }
 }
@@ -270,7 +274,7 @@ pub fn Game.forecast(self) -> List<Shipment> {
     freight.obeys_rules(
       @network,
       freight.open_legs(@network),
-      leader_of(@accounts.size + 1),
+      published_leader(@accounts.size + 1),
       shipment,
     )
   }
@@ -292,7 +296,7 @@ pub fn Game.end_turn(edit self) {
       freight.obeys_rules(
         @network,
         freight.open_legs(@network),
-        leader_of(@accounts.size),
+        published_leader(@accounts.size),
         shipment,
       )
     }
