@@ -11,32 +11,6 @@ import ./takings { Posting, Trial }
 // A project has to pay for itself within this many rounds.
 const horizon = 6
 
-// No toll on this line of the mover's would earn it more than the income, in this round.
-spec fn earns_no_more(duel: Game, id: LineId, income: Int) -> Bool {
-  if not takings.owns(duel.network, duel.mover(), [id]) { return true }
-  trial = Trial { built: duel.network, favored: duel.leader(), company: duel.mover(), lines: [id] }
-  every toll: Toll {
-    every shipments: [Shipment] {
-      if trial.settles(duel.trades_in(duel.round()), Posting { toll }, shipments) {
-        freight.earned(shipments, duel.mover()) <= income
-      }
-    }
-  }
-}
-
-// No change to one of the mover's tolls would earn it more than these shipments pay.
-pub spec fn no_toll_betters(duel: Game, shipments: [Shipment]) -> Bool {
-  every id: LineId {
-    earns_no_more(duel, id, freight.earned(shipments, duel.mover()))
-  }
-}
-
-// What `after_moves` gives, stated for claims. It's none if one of the moves is refused.
-pub spec fn replayed(duel: Game, moves: [Move]) -> Game? {
-  last = moves.last() else return duel
-  try_move(try replayed(duel, moves[..moves.size - 1]), last)
-}
-
 // The moves to make, in order, before ending the turn. No toll is set twice.
 pub fn plan_turn(duel: Game) -> List<Move> {
   require not duel.is_over()
@@ -209,4 +183,32 @@ fn candidate_courses(duel: Game) -> List<List<Site>> {
   }
 
   courses
+}
+
+// The rest of this file states the rule about the last word, for the claims above.
+
+// No toll on this line of the mover's would earn it more than the income, in this round.
+spec fn earns_no_more(duel: Game, id: LineId, income: Int) -> Bool {
+  if not takings.owns(duel.network, duel.mover(), [id]) { return true }
+  trial = Trial { built: duel.network, favored: duel.leader(), company: duel.mover(), lines: [id] }
+  every toll: Toll {
+    every shipments: [Shipment] {
+      if trial.settles(duel.trades_in(duel.round()), Posting { toll }, shipments) {
+        freight.earned(shipments, duel.mover()) <= income
+      }
+    }
+  }
+}
+
+// No change to one of the mover's tolls would earn it more than these shipments pay.
+pub spec fn no_toll_betters(duel: Game, shipments: [Shipment]) -> Bool {
+  every id: LineId {
+    earns_no_more(duel, id, freight.earned(shipments, duel.mover()))
+  }
+}
+
+// What `after_moves` gives, stated for claims. It's none if one of the moves is refused.
+pub spec fn replayed(duel: Game, moves: [Move]) -> Game? {
+  last = moves.last() else return duel
+  try_move(try replayed(duel, moves[..moves.size - 1]), last)
 }
