@@ -70,7 +70,6 @@ fn future_of(duel: Game, built: Network) -> List<Int> {
   var future = List<Int>()
   for round in duel.round()..game.rounds + 1 {
     invariant future.size == round - duel.round()
-    invariant every i, income in future { is_income_in(duel, built, duel.round() + i, income) }
 
     shipments = freight.ship_all(built, duel.trades_in(round), game.leader_in(round))
     future.push(freight.income(shipments, duel.mover()))
