@@ -147,7 +147,7 @@ The value is your income with the works, less your income without them, over the
 - The best toll earns exactly what's said. No toll earns more, and no lower one earns as much.
 - The leader, and only the leader, also gets the toll that's best in that way after the reply described above.
 - Any free course, or bridge without a wharf, can be appraised.
-- An appraisal's value, and the round in which the works pay for themselves, are exactly as described above, if no toll changes and nothing else is built.
+- An appraisal's value, and the round in which the works pay for themselves, are exactly as described above, if no toll changes and nothing else is built. Which trades are open in the later rounds is only tested.
 - No toll gives a new line a higher value than the one that's named, and no lower toll gives as high a value.
 
 **The computer**
